@@ -1,0 +1,22 @@
+# Notes
+
+## Open questions about the spec
+- **What is the network's length when it has equally short alternatives?** It's taken to be the
+  length of the shortest tree that joins every variant and intermediate, so an alternative link adds
+  nothing. Adding up every drawn link would count a tie as a cost.
+- **Are equally good intermediates all kept?** No. A second one wouldn't shorten the network, so
+  only one is drawn. Ties between links are all kept.
+- **Is a gap (`-`) a known position?** It's taken as unknown, like `N`, so an insertion or a
+  deletion doesn't make a new variant.
+
+## Rules that must always hold
+1. Each animal is counted in exactly one circle, in its own site's slice. Two animals share a circle
+   just when they agree at every position that's known in every sample.
+2. A link has one tick for each position at which its ends differ. A position that's unknown in any
+   sample is never counted.
+3. A circle has a ring just when no captive animal carries its variant.
+4. Everything is joined, and a link is drawn just when it's part of some shortest tree, so no
+   equally short alternative is lost.
+5. An inferred intermediate is kept only if the network would be longer without it.
+6. An inferred intermediate never looks like a sample: it has no sample's sequence, holds no
+   animals, and is never drawn as a circle or given a ring.
