@@ -1,0 +1,92 @@
+// Reads aligned DNA sequences from FASTA text, in which each header is `>ANIMAL|SITE`.
+import unicode
+
+// `letters` are in upper case, and may include those that stand for an unknown base.
+pub data Sample { animal: Text, site: Text, letters: List<u8> }
+
+pub type Alignment { pub readonly samples: List<Sample>, pub readonly width: Size }
+  claim every sample in @samples { sample.letters.size == @width }
+
+pub type Error =
+  | no_samples
+  | no_header(line: Int)
+  | bad_header(line: Int)
+  | repeated_animal(line: Int, first_line: Int)
+  | bad_letter(line: Int, letter: Char)
+  | no_sequence(line: Int)
+  | unaligned(line: Int, size: Int, width: Int)
+
+pub fn Error.message(self) -> Text {
+  match self {
+    :no_samples => "there are no sequences"
+    :no_header(line) => "line {line}: expected a header such as >ANIMAL|SITE before any sequence"
+    :bad_header(line) => "line {line}: a header needs an animal and a site, as in >ANIMAL|SITE"
+    :repeated_animal(line, first_line) => "line {line}: this animal is also on line {first_line}"
+    :bad_letter(line, letter) => "line {line}: '{letter}' isn't a DNA letter"
+    :no_sequence(line) => "line {line}: this animal has no sequence"
+    :unaligned(line, size, width) =>
+      "line {line}: the sequences aren't aligned: this has length {size}, and the first has {width}"
+  }
+}
+
+// The four bases, IUPAC's codes for an uncertain one, and the marks for a gap or missing data.
+const dna_letters = ascii_set("ACGTRYSWKMBDHVN-?")
+
+// A sample, and the line that its header is on.
+data Record { line: Int, sample: Sample }
+
+pub fn parse(text: Str) -> Alignment {
+  records = read_records(text)
+  first = records.first() else fail Error.no_samples
+  width = first.sample.letters.size
+
+  var samples = List<Sample>(), first_lines = Map<Text, Int>()
+  for record in take records {
+    Record { line, sample } = take record
+    first_line = first_lines.get_or_insert(unicode.name_key(sample.animal), line)
+    if first_line != line { fail Error.repeated_animal(line, first_line) }
+    if sample.letters.is_empty() { fail Error.no_sequence(line) }
+    if sample.letters.size != width { fail Error.unaligned(line, sample.letters.size, width) }
+    samples.push(sample)
+  }
+
+  Alignment { samples, width }
+}
+
+fn read_records(text: Str) -> List<Record> {
+  var records = List<Record>()
+  for index, content in text.trim_prefix("\u{feff}").lines() {
+    line = index + 1
+    if content.is_blank() { continue }
+    if content.trim().strip_prefix(">") is some(header) {
+      sample = read_header(header) else fail Error.bad_header(line)
+      records.push(Record { line, sample })
+    } else {
+      if records.is_empty() { fail Error.no_header(line) }
+      records[records.size - 1].sample.letters.append(read_letters(content, line))
+    }
+  }
+
+  records
+}
+
+// The site follows the last bar, since names from sequence databases have bars of their own.
+fn read_header(header: Str) -> Sample? {
+  (before, after) = header.cut_last('|')
+  animal = unicode.trim(before)
+  site = unicode.trim(try after)
+  if animal.is_empty() or site.is_empty() { return none }
+  Sample { animal, site, letters: [] }
+}
+
+fn read_letters(content: Str, line: Int) -> List<u8> {
+  var letters = List<u8>()
+  for letter in content.upper_ascii().chars {
+    if letter is ' ' | '\t' { continue }
+    byte = u8.of(Int(letter)) else fail Error.bad_letter(line, letter)
+    if not dna_letters.has(byte) { fail Error.bad_letter(line, letter) }
+    letters.push(byte)
+  }
+
+  letters
+}

@@ -1,0 +1,40 @@
+// These tests run the real main on a simulated machine.
+import server/scenarios { CommandResult, run_command }
+
+const herd = """
+  >n1|North
+  AACCGGTN
+  >n2|North
+  AACCGGTT
+  >s1|South
+  CCCCGGTT
+  >s2|South
+  CAACGGTA
+  >z1|Captive
+  AACCGGTT
+  """
+
+fn with_tool(scene: fn()) {
+  scenarios.run(main, autostart: false, files: [("herd.fasta", herd)], scene)
+}
+
+fn refusal(exit_code: u8, message: Str) -> CommandResult {
+  CommandResult { exit_code, stderr: "variant-network: {message}\n" }
+}
+
+test "the input is a file or standard input" with scenarios {
+  with_tool(() => {
+    expect run_command("herd.fasta") == CommandResult { stdout: "5 animals\n" }
+    expect run_command("", input: herd) == run_command("herd.fasta")
+    expect run_command("-", input: herd) == run_command("herd.fasta")
+  })
+}
+
+test "bad input is refused with the reason" with scenarios {
+  with_tool(() => {
+    expect run_command("x") == refusal(2, "\"x\": no such file or folder")
+    expect run_command("", input: ">a|x\nAZ") == refusal(1, "line 2: 'Z' isn't a DNA letter")
+    scenarios.write_file("latin.fasta", concat([">a|Z", [0xfc], "rich\nA"]))
+    expect run_command("latin.fasta") == refusal(1, "the input isn't UTF-8 text")
+  })
+}
