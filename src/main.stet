@@ -3,6 +3,8 @@ import cli
 import io
 import system
 import ./fasta
+import ./report
+import ./survey { Survey }
 
 // Reads aligned DNA sequences from a FASTA FILE, or from standard input. Each header is
 // >ANIMAL|SITE.
@@ -21,7 +23,8 @@ fn read_alignment(path: Path?) -> fasta.Alignment {
 
 fn run(options: Options) {
   alignment = read_alignment(options.file?.path())
-  output = "{alignment.samples.size.with_noun("animal", "animals")}\n"
+  surveyed = Survey.of(alignment) catch e { fail Failure.bad_data(e.message()) }
+  output = report.text(surveyed)
   io.with_stdout(add => add(output)) catch e {
     fail Failure.write_failed("couldn't write the output: {e}")
   }

@@ -14,6 +14,8 @@ const herd = """
   AACCGGTT
   """
 
+const herd_report: Str = embed "../test/herd.txt"
+
 fn with_tool(scene: fn()) {
   scenarios.run(main, autostart: false, files: [("herd.fasta", herd)], scene)
 }
@@ -24,7 +26,7 @@ fn refusal(exit_code: u8, message: Str) -> CommandResult {
 
 test "the input is a file or standard input" with scenarios {
   with_tool(() => {
-    expect run_command("herd.fasta") == CommandResult { stdout: "5 animals\n" }
+    expect run_command("herd.fasta") == CommandResult { stdout: herd_report }
     expect run_command("", input: herd) == run_command("herd.fasta")
     expect run_command("-", input: herd) == run_command("herd.fasta")
   })
