@@ -1,5 +1,6 @@
 // Small herds, for generated tests. They have few sites and positions, so animals often match.
 import ./fasta
+import ./survey { Survey }
 
 pub type Base = a | c | g | t
 pub type Site = captive | north | south
@@ -17,14 +18,24 @@ pub fn Animal.letters(self) -> Text {
   letters
 }
 
+// Makes the first animal captive and reads its first position in all, so that the herd is accepted.
+pub fn herd(first: Animal, others: [Animal]) -> List<Animal> {
+  var animals = [Animal { ..first, site: :captive }] + others
+  for edit animal in animals {
+    if animal.unread == 0 { animal.unread = none }
+  }
+
+  animals
+}
+
 // Each animal is named by its index.
-pub fn alignment(animals: [Animal]) -> fasta.Alignment {
+pub fn survey_of(animals: [Animal]) -> Survey {
   var text = ""
   for index, animal in animals {
     text.add(">{index}|{animal.site.name}\n{animal.letters()}\n")
   }
 
-  fasta.parse(text)
+  Survey.of(fasta.parse(text), ["captive"])
 }
 
 // The model's distance, straight from the spec: the positions at which two animals differ, among

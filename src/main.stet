@@ -8,9 +8,12 @@ import ./survey { Survey }
 
 // Reads aligned DNA sequences from a FASTA FILE, or from standard input. Each header is
 // >ANIMAL|SITE.
-data Options { file: cli.FileOrDash? }
+data Options {
+  file: cli.FileOrDash?,
+  captive: List<Text>,  // a captive site, which may be repeated (default: captive)
+}
 
-Options is cli.Cli { file as "FILE" }
+Options is cli.Cli { file as "FILE", captive as "-c --captive SITE" }
 
 // The ways that a run can fail. Each holds the message for the user.
 type Failure = bad_data(Text) | read_failed(Text) | write_failed(Text)
@@ -23,7 +26,8 @@ fn read_alignment(path: Path?) -> fasta.Alignment {
 
 fn run(options: Options) {
   alignment = read_alignment(options.file?.path())
-  surveyed = Survey.of(alignment) catch e { fail Failure.bad_data(e.message()) }
+  captive: List<Text> = if options.captive.is_empty() { ["captive"] } else { options.captive }
+  surveyed = Survey.of(alignment, captive) catch e { fail Failure.bad_data(e.message()) }
   output = report.text(surveyed)
   io.with_stdout(add => add(output)) catch e {
     fail Failure.write_failed("couldn't write the output: {e}")

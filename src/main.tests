@@ -40,3 +40,14 @@ test "bad input is refused with the reason" with scenarios {
     expect run_command("latin.fasta") == refusal(1, "the input isn't UTF-8 text")
   })
 }
+
+test "--captive names the captive sites, in place of the default" with scenarios {
+  with_tool(() => {
+    expect run_command("herd.fasta -c south").stdout.contains("1 of 3 variants is absent")
+    expect run_command("herd.fasta -c South -c North").stdout.contains("Every sampled variant")
+    expect run_command("herd.fasta -c South -c Nort")
+      == refusal(1, "no sample is from \"Nort\": name each captive site with --captive")
+    expect run_command("", input: ">a|x\nA")
+      == refusal(1, "no sample is from \"captive\": name each captive site with --captive")
+  })
+}

@@ -1,8 +1,16 @@
 // Describes the results in plain text.
 import printf
+import unicode
 import ./survey { Survey }
 
 pub fn variant_name(index: Int) -> Text { "V{index + 1}" }
+
+pub fn headline(survey: Survey) -> Text {
+  absent = survey.variants.count(variant => survey.is_absent_from_captivity(variant))
+  if absent == 0 { return "Every sampled variant is held in captivity" }
+  verb = if absent == 1 { "is" } else { "are" }
+  "{absent} of {survey.variants.size} variants {verb} absent from captivity"
+}
 
 pub fn coverage(survey: Survey) -> Text {
   animals = survey.alignment.samples.size.with_noun("animal", "animals")
@@ -13,21 +21,45 @@ pub fn coverage(survey: Survey) -> Text {
   "{compared} Animals also differ at {hidden} of those left out."
 }
 
-// Returns a line for each site that has the variant, which names the animals there.
-pub fn carriers(survey: Survey, variant: Size) -> List<Text> {
-  samples = survey.alignment.samples
-  by_site = survey.variants[variant].animals.group_by(animal => samples[animal].site)
-  by_site.map((site, animals) => {
-    names = animals.map(animal => samples[animal].animal).join(", ")
-    printf.replace_control_chars("{site}: {names}")
-  })
+// Returns a heading row, and then a row for each of `survey.holdings()`.
+pub fn site_table(survey: Survey) -> List<List<Text>> {
+  var rows: List<List<Text>> = [["Site", "Animals", "Variants", "Not in captivity", "Only here"]]
+  for holding in survey.holdings() {
+    site = survey.sites.list[holding.site]
+    missing: List<Text> = if site.is_captive {
+      ["captive", "-"]
+    } else {
+      ["{holding.absent}", "{holding.only_here}"]
+    }
+
+    name = printf.replace_control_chars(site.name)
+    rows.push([name, "{holding.animals}", "{holding.variants}", missing[0], missing[1]])
+  }
+
+  rows
+}
+
+// Returns a summary of the variant, and then a line for each site that names its carriers there.
+pub fn describe_variant(survey: Survey, index: Size) -> List<Text> {
+  variant = survey.variants[index]
+  status = if survey.is_absent_from_captivity(variant) { ", absent from captivity" } else { "" }
+  count = variant.animals.size.with_noun("animal", "animals")
+  var lines: List<Text> = ["{variant_name(index)}: {count}{status}"]
+  for site, animals in variant.animals.group_by(animal => survey.sites.of_animal[animal]) {
+    names = animals.map(animal => survey.alignment.samples[animal].animal).join(", ")
+    lines.push(printf.replace_control_chars("  {survey.sites.list[site].name}: {names}"))
+  }
+
+  lines
 }
 
 pub fn text(survey: Survey) -> Text {
-  var out = "{coverage(survey)}\n\nVariants\n"
-  for index, variant in survey.variants {
-    out.add("  {variant_name(index)}: {variant.animals.size.with_noun("animal", "animals")}\n")
-    for line in carriers(survey, index) { out.add("    {line}\n") }
+  var out = "{headline(survey)}.\n{coverage(survey)}\n\n"
+  out.add(unicode.format_table(site_table(survey), [:left, :right, :right, :right, :right]))
+
+  out.add("\nVariants\n")
+  for index in 0..survey.variants.size {
+    for line in describe_variant(survey, index) { out.add("  {line}\n") }
   }
 
   out

@@ -1,7 +1,7 @@
 import ./fasta
 import ./herds { Animal }
 
-fn survey_of(text: Str) -> Survey { Survey.of(fasta.parse(text)) }
+fn survey_of(text: Str) -> Survey { Survey.of(fasta.parse(text), ["x"]) }
 
 test "a position that's unknown in one sample is ignored in all" {
   survey = survey_of(">a|x\nAC{each("N", "-", "?", "R")}T\n>b|x\nACGT\n>c|x\nACCT\n>d|x\nTCCT")
@@ -17,12 +17,8 @@ test "animals share a variant just when no known position differs" (
   first: Animal,
   others: List<Animal>,
 ) {
-  animals = [first] + others
-  survey = Survey.of(herds.alignment(animals)) catch :no_known_positions {
-    for position in 0..6 { expect animals.any(animal => animal.unread == position) }
-    return
-  }
-
+  animals = herds.herd(first, others)
+  survey = herds.survey_of(animals)
   for a in 0..animals.size {
     homes = survey.variants.filter(variant => variant.animals.has(a))
     expect homes.size == 1
@@ -32,4 +28,45 @@ test "animals share a variant just when no known position differs" (
   }
 
   expect survey.variants.sum(variant => variant.animals.size) == animals.size
+}
+
+test "a variant is absent just when every captive animal differs from it" (
+  first: Animal,
+  others: List<Animal>,
+) {
+  animals = herds.herd(first, others)
+  survey = herds.survey_of(animals)
+  for variant in survey.variants {
+    carrier = animals[variant.animals[0]]
+    is_held = animals.any(animal => {
+      animal.site == :captive and herds.differences(animals, animal, carrier) == 0
+    })
+
+    expect survey.is_absent_from_captivity(variant) == not is_held
+  }
+}
+
+test "sites are matched whatever their case, and ranked by what they'd add" {
+  survey = survey_of("""
+    >1|X
+    AA
+    >2|East
+    CA
+    >3|West
+    CA
+    >4|west
+    GA
+    >5|x
+    TA
+    >6|West
+    TA
+    >7|West
+    GA
+    """)
+  expect survey.sites.list.map(site => site.name) == ["X", "East", "West"]
+  expect survey.holdings() == [
+    Holding { site: 2, animals: 4, variants: 3, absent: 2, only_here: 1 },
+    Holding { site: 1, animals: 1, variants: 1, absent: 1 },
+    Holding { site: 0, animals: 2, variants: 2 },
+  ]
 }

@@ -1,0 +1,60 @@
+// Finds the sites that the samples come from, and marks the captive ones.
+import unicode { name_key }
+import ./fasta { Sample }
+
+// `name` is spelled as in the site's first sample.
+pub data Site { name: Text, is_captive: Bool }
+
+// `of_animal` has each sample's index in `list`.
+pub type Sites { pub readonly list: List<Site>, pub readonly of_animal: List<Size> }
+  claim every site in @of_animal { site < @list.size }
+
+// Names are matched whatever their case, or an animal at "zoo" would count as wild beside "Zoo".
+pub fn Sites.of(samples: [Sample], captive_names: [Text]) -> Sites {
+  claim result.of_animal.size == samples.size
+  claim every animal, sample in samples {
+    name_key(result.list[result.of_animal[animal]].name) == name_key(sample.site)
+  }
+
+  claim every site in result.list {
+    site.is_captive == any name in captive_names { name_key(name) == name_key(site.name) }
+  }
+
+  captive_keys = captive_names.map(name => name_key(name))
+  var list = List<Site>(), of_animal = List<Size>(), indexes = Map<Text, Size>()
+  for animal, sample in samples {
+    invariant of_animal.size == animal
+    invariant every name, site in indexes { site < list.size and name_key(list[site].name) == name }
+    invariant every done, site in of_animal {
+      site < list.size and name_key(list[site].name) == name_key(samples[done].site)
+    }
+
+    invariant every site in list { site.is_captive == captive_keys.has(name_key(site.name)) }
+
+    key = name_key(sample.site)
+    if not indexes.has(key) {
+      indexes[key] = list.size
+      list.push(Site { name: sample.site, is_captive: captive_keys.has(key) })
+    }
+
+    of_animal.push(indexes[key])
+  }
+
+  Sites { list, of_animal }
+}
+
+pub fn Sites.has(self, name: Str) -> Bool {
+  @list.any(site => name_key(site.name) == name_key(name))
+}
+
+pub fn Sites.is_captive(self, animal: Size) -> Bool { @list[@of_animal[animal]].is_captive }
+
+// Returns how many of these animals are at each site.
+pub fn Sites.shares(self, animals: [Size]) -> List<Size> {
+  claim result.size == @list.size and result.sum() == animals.size
+  claim every site, share in result { share == animals.count(each => @of_animal[each] == site) }
+
+  var shares = List.filled(@list.size, Size(0))
+  for animal in animals { shares[@of_animal[animal]] += 1 }
+  shares
+}
