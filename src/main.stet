@@ -3,6 +3,7 @@ import cli
 import io
 import system
 import ./fasta
+import ./network { Network }
 import ./report
 import ./survey { Survey }
 
@@ -28,7 +29,7 @@ fn run(options: Options) {
   alignment = read_alignment(options.file?.path())
   captive: List<Text> = if options.captive.is_empty() { ["captive"] } else { options.captive }
   surveyed = Survey.of(alignment, captive) catch e { fail Failure.bad_data(e.message()) }
-  output = report.text(surveyed)
+  output = report.text(Network.of(surveyed))
   io.with_stdout(add => add(output)) catch e {
     fail Failure.write_failed("couldn't write the output: {e}")
   }

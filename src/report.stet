@@ -1,6 +1,8 @@
 // Describes the results in plain text.
 import printf
 import unicode
+import ./network { Network }
+import ./spanning { Link }
 import ./survey { Survey }
 
 pub fn variant_name(index: Int) -> Text { "V{index + 1}" }
@@ -53,14 +55,35 @@ pub fn describe_variant(survey: Survey, index: Size) -> List<Text> {
   lines
 }
 
-pub fn text(survey: Survey) -> Text {
-  var out = "{headline(survey)}.\n{coverage(survey)}\n\n"
+// Lists each change as biologists write it, so A12G is an A that's a G at the link's other end, at
+// position 12 of the input's alignment.
+pub fn describe_link(network: Network, link: Link) -> Text {
+  var changes = List<Text>()
+  for index, position in network.survey.known {
+    (from, to) = (network.nodes[link.a][index], network.nodes[link.b][index])
+    if from != to { changes.push("{Char(from)}{position + 1}{Char(to)}") }
+  }
+
+  count = link.changes.with_noun("change", "changes")
+  "{variant_name(link.a)} to {variant_name(link.b)}: {count} ({changes.join(" ")})"
+}
+
+pub fn length(network: Network) -> Text {
+  "Joining every variant takes {network.length.with_noun("change", "changes")}."
+}
+
+pub fn text(network: Network) -> Text {
+  survey = network.survey
+  var out = "{headline(survey)}.\n{coverage(survey)}\n{length(network)}\n\n"
   out.add(unicode.format_table(site_table(survey), [:left, :right, :right, :right, :right]))
 
   out.add("\nVariants\n")
   for index in 0..survey.variants.size {
     for line in describe_variant(survey, index) { out.add("  {line}\n") }
   }
+
+  if not network.links.is_empty() { out.add("\nLinks\n") }
+  for link in network.links { out.add("  {describe_link(network, link)}\n") }
 
   out
 }
