@@ -1,22 +1,46 @@
-// The network: a node for each of the survey's variants, and the links between them.
+// The network: a node for each variant and each inferred intermediate, and the links between them.
+import ./intermediates
 import ./spanning { Distances, Link, differing_positions }
 import ./survey { Survey }
 import ./variants { Sequence }
 
-// `nodes` has the variants' sequences, in the survey's order.
+// `nodes` has the variants' sequences, in the survey's order, and then the intermediates'.
 pub type Network {
   pub readonly survey: Survey,
   pub readonly nodes: List<Sequence>,
   pub readonly links: List<Link>,
   pub readonly length: Int,  // of a shortest tree, to which the alternative links add nothing
+  pub readonly length_as_sampled: Int,  // the same, with no intermediates
 }
+  claim @nodes.size >= @survey.variants.size
+  claim every node, variant in @survey.variants { @nodes[node] == variant.sequence }
+  claim every node in @survey.variants.size..@nodes.size {
+    every variant in @survey.variants { @nodes[node] != variant.sequence }
+  }
   claim every link in @links {
     link.a < link.b < @nodes.size
       and link.changes == differing_positions(@nodes[link.a], @nodes[link.b])
   }
 
 pub fn Network.of(survey: Survey) -> Network {
-  distances = Distances.of(survey.variants.map(variant => variant.sequence))
-  length = distances.shortest_tree().sum(link => link.changes)
-  Network { survey, nodes: distances.points, links: distances.links(), length }
+  claim result.survey == survey
+  claim result.nodes == intermediates.infer(survey.variants.map(variant => variant.sequence)).points
+
+  sampled = survey.variants.map(variant => variant.sequence)
+  distances = intermediates.infer(sampled)
+  Network {
+    survey,
+    nodes: distances.points,
+    links: distances.links(),
+    length: distances.length(),
+    length_as_sampled: Distances.of(sampled).length(),
+  }
+}
+
+pub fn Network.inferred_count(self) -> Size { @nodes.size - @survey.variants.size }
+
+// Variants are V1, V2 and so on, and intermediates are i1, i2 and so on.
+pub fn Network.name(self, node: Size) -> Text {
+  sampled = @survey.variants.size
+  if node < sampled { "V{node + 1}" } else { "i{node - sampled + 1}" }
 }

@@ -5,8 +5,6 @@ import ./network { Network }
 import ./spanning { Link }
 import ./survey { Survey }
 
-pub fn variant_name(index: Int) -> Text { "V{index + 1}" }
-
 pub fn headline(survey: Survey) -> Text {
   absent = survey.variants.count(variant => survey.is_absent_from_captivity(variant))
   if absent == 0 { return "Every sampled variant is held in captivity" }
@@ -42,11 +40,12 @@ pub fn site_table(survey: Survey) -> List<List<Text>> {
 }
 
 // Returns a summary of the variant, and then a line for each site that names its carriers there.
-pub fn describe_variant(survey: Survey, index: Size) -> List<Text> {
+pub fn describe_variant(network: Network, index: Size) -> List<Text> {
+  survey = network.survey
   variant = survey.variants[index]
   status = if survey.is_absent_from_captivity(variant) { ", absent from captivity" } else { "" }
   count = variant.animals.size.with_noun("animal", "animals")
-  var lines: List<Text> = ["{variant_name(index)}: {count}{status}"]
+  var lines: List<Text> = ["{network.name(index)}: {count}{status}"]
   for site, animals in variant.animals.group_by(animal => survey.sites.of_animal[animal]) {
     names = animals.map(animal => survey.alignment.samples[animal].animal).join(", ")
     lines.push(printf.replace_control_chars("  {survey.sites.list[site].name}: {names}"))
@@ -65,11 +64,14 @@ pub fn describe_link(network: Network, link: Link) -> Text {
   }
 
   count = link.changes.with_noun("change", "changes")
-  "{variant_name(link.a)} to {variant_name(link.b)}: {count} ({changes.join(" ")})"
+  "{network.name(link.a)} to {network.name(link.b)}: {count} ({changes.join(" ")})"
 }
 
 pub fn length(network: Network) -> Text {
-  "Joining every variant takes {network.length.with_noun("change", "changes")}."
+  total = "Joining every variant takes {network.length.with_noun("change", "changes")}"
+  if network.inferred_count() == 0 { return "{total}." }
+  inferred = network.inferred_count().with_noun("inferred intermediate", "inferred intermediates")
+  "{total} with {inferred}, and {network.length_as_sampled.with_commas()} without."
 }
 
 pub fn text(network: Network) -> Text {
@@ -79,7 +81,7 @@ pub fn text(network: Network) -> Text {
 
   out.add("\nVariants\n")
   for index in 0..survey.variants.size {
-    for line in describe_variant(survey, index) { out.add("  {line}\n") }
+    for line in describe_variant(network, index) { out.add("  {line}\n") }
   }
 
   if not network.links.is_empty() { out.add("\nLinks\n") }

@@ -6,7 +6,7 @@ pub spec fn differing_positions(a: [u8], b: [u8]) -> Int {
   range_list(0, a.size).count(position => a.get(position) != b.get(position))
 }
 
-simd fn count_changes(a: [u8], b: [u8]) -> Size {
+pub simd fn count_changes(a: [u8], b: [u8]) -> Size {
   require a.size == b.size
   claim result == differing_positions(a, b)
 
@@ -49,15 +49,30 @@ pub fn Distances.add(edit self, take point: Sequence) {
   @points.push(point)
 }
 
+pub fn Distances.remove(edit self, point: Size) {
+  require point < @points.size
+  claim @points == (old @points)[..point] + (old @points)[point + 1..]
+
+  @points.remove(point)
+  @between.remove(point)
+  for edit row in @between { row.remove(point) }
+}
+
 // `a` and `b` are indexes of points.
 pub data Link { a: Size, b: Size, changes: Size }
 
 // Returns a shortest tree that joins the points, by Prim's algorithm. Each link joins a new point,
 // `b`, to the first point or to the `b` of an earlier link.
-pub fn Distances.shortest_tree(self) -> List<Link> {
+pub fn Distances.shortest_tree(self, without: Size? = none) -> List<Link> {
+  first = if without == 0 { 1 } else { 0 }
+
   // For each point that isn't joined yet, this has its shortest link to one that is.
   var pending = List<Link>(), tree = List<Link>()
-  for b in 1..@points.size { pending.push(Link { a: 0, b, changes: @between[0][b] }) }
+  for b in first + 1..@points.size {
+    if without != b {
+      pending.push(Link { a: first, b, changes: @between[first][b] })
+    }
+  }
 
   while pending.find_min_by(link => link.changes) is some(nearest) {
     joined = pending.swap_remove(nearest)
@@ -70,6 +85,10 @@ pub fn Distances.shortest_tree(self) -> List<Link> {
   }
 
   tree
+}
+
+pub fn Distances.length(self, without: Size? = none) -> Int {
+  @shortest_tree(without).sum(link => link.changes)
 }
 
 // Returns the longest link on the tree's path between each pair of points. Every shortest tree

@@ -14,8 +14,15 @@ test "all four sides of a square are kept, and neither diagonal" {
 
 test "the tree is as short as the model's" (words: List<Word>) {
   points = model.sequences(words)
-  tree = Distances.of(points).shortest_tree()
-  expect tree.sum(link => link.changes) == model.shortest_length(points)
+  expect Distances.of(points).length() == model.shortest_length(points)
+}
+
+test "the length without a point is the model's" (words: [Word; 6]) {
+  points = model.sequences(words)
+  for point in 0..points.size {
+    expect Distances.of(points).length(without: point)
+      == model.shortest_length(points[..point] + points[point + 1..])
+  }
 }
 
 test "a pair is linked just when some shortest tree links it" (words: [Word; 9]) {

@@ -1,6 +1,6 @@
 2 of 3 variants are absent from captivity.
 5 animals, compared at the 7 of 8 positions known in every sample. Animals also differ at 1 of those left out.
-Joining every variant takes 4 changes.
+Joining every variant takes 3 changes with 1 inferred intermediate, and 4 without.
 
 Site     Animals  Variants  Not in captivity  Only here
 South          2         2                 2          2
@@ -17,6 +17,6 @@ Variants
     South: s1
 
 Links
-  V1 to V2: 2 changes (A1C C3A)
-  V1 to V3: 2 changes (A1C A2C)
-  V2 to V3: 2 changes (A2C A3C)
+  V1 to i1: 1 change (A1C)
+  V2 to i1: 1 change (A3C)
+  V3 to i1: 1 change (C2A)
