@@ -4,17 +4,22 @@ import io
 import system
 import ./fasta
 import ./network { Network }
+import ./picture
 import ./report
 import ./survey { Survey }
 
-// Reads aligned DNA sequences from a FASTA FILE, or from standard input. Each header is
-// >ANIMAL|SITE.
+// Draws a network of DNA variants as SVG, with rings around those that captivity lacks. It reads
+// aligned sequences from a FASTA FILE, or from standard input. Each header is >ANIMAL|SITE.
 data Options {
   file: cli.FileOrDash?,
   captive: List<Text>,  // a captive site, which may be repeated (default: captive)
+  out: cli.File?,       // save to this file, and print nothing
+  report: Bool,         // write a text report in place of the picture
 }
 
-Options is cli.Cli { file as "FILE", captive as "-c --captive SITE" }
+Options is cli.Cli {
+  file as "FILE", captive as "-c --captive SITE", out as "-o --out FILE"
+}
 
 // The ways that a run can fail. Each holds the message for the user.
 type Failure = bad_data(Text) | read_failed(Text) | write_failed(Text)
@@ -25,12 +30,26 @@ fn read_alignment(path: Path?) -> fasta.Alignment {
   fasta.parse(text) catch e { fail Failure.bad_data(e.message()) }
 }
 
+fn refuse_to_overwrite(input: Path, out: Path) {
+  is_input = io.is_same_file(input, out) catch e {
+    fail Failure.write_failed("couldn't write the output: {e}")
+  }
+
+  if is_input {
+    fail Failure.write_failed("the output would overwrite the input")
+  }
+}
+
 fn run(options: Options) {
-  alignment = read_alignment(options.file?.path())
+  (input, out) = (options.file?.path(), options.out?.path())
+  alignment = read_alignment(input)
+  if input is some(from) and out is some(to) { refuse_to_overwrite(from, to) }
+
   captive: List<Text> = if options.captive.is_empty() { ["captive"] } else { options.captive }
   surveyed = Survey.of(alignment, captive) catch e { fail Failure.bad_data(e.message()) }
-  output = report.text(Network.of(surveyed))
-  io.with_stdout(add => add(output)) catch e {
+  joined = Network.of(surveyed)
+  output = if options.report { report.text(joined) } else { picture.draw(joined) }
+  io.save_or_print(out, add => add(output)) catch e {
     fail Failure.write_failed("couldn't write the output: {e}")
   }
 }

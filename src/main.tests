@@ -26,7 +26,7 @@ fn refusal(exit_code: u8, message: Str) -> CommandResult {
 
 test "the input is a file or standard input" with scenarios {
   with_tool(() => {
-    expect run_command("herd.fasta") == CommandResult { stdout: herd_report }
+    expect run_command("herd.fasta --report") == CommandResult { stdout: herd_report }
     expect run_command("", input: herd) == run_command("herd.fasta")
     expect run_command("-", input: herd) == run_command("herd.fasta")
   })
@@ -49,5 +49,27 @@ test "--captive names the captive sites, in place of the default" with scenarios
       == refusal(1, "no sample is from \"Nort\": name each captive site with --captive")
     expect run_command("", input: ">a|x\nA")
       == refusal(1, "no sample is from \"captive\": name each captive site with --captive")
+  })
+}
+
+test "the picture is printed, or saved with --out" with scenarios {
+  with_tool(() => {
+    printed = run_command("herd.fasta").stdout
+    expect printed.starts_with("<svg ") and printed.ends_with("</svg>\n")
+    expect run_command("herd.fasta -o herd.svg") == CommandResult {}
+    expect scenarios.read_file("herd.svg") == printed
+
+    // A refused run leaves the old picture alone.
+    expect run_command("herd.fasta -o herd.svg -c nowhere").exit_code == 1
+    expect scenarios.read_file("herd.svg") == printed
+    expect run_command("herd.fasta -o missing/herd.svg").exit_code == 3
+  })
+}
+
+test "the input is never overwritten" with scenarios {
+  with_tool(() => {
+    expect run_command("herd.fasta -o ./herd.fasta")
+      == refusal(3, "the output would overwrite the input")
+    expect scenarios.read_file("herd.fasta") == herd
   })
 }

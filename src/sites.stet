@@ -51,10 +51,15 @@ pub fn Sites.is_captive(self, animal: Size) -> Bool { @list[@of_animal[animal]].
 
 // Returns how many of these animals are at each site.
 pub fn Sites.shares(self, animals: [Size]) -> List<Size> {
-  claim result.size == @list.size and result.sum() == animals.size
-  claim every site, share in result { share == animals.count(each => @of_animal[each] == site) }
+  claim @are_shares(result, animals)
 
   var shares = List.filled(@list.size, Size(0))
   for animal in animals { shares[@of_animal[animal]] += 1 }
   shares
+}
+
+pub spec fn Sites.are_shares(self, shares: [Size], animals: [Size]) -> Bool {
+  shares.size == @list.size
+    and shares.sum() == animals.size
+    and every site, share in shares { share == animals.count(each => @of_animal.get(each) == site) }
 }

@@ -3,5 +3,5 @@
 set -eu
 
 printf '>a|North\nACGT\n>b|captive\nACGA\n' > in.fasta
-"$PROGRAM" in.fasta | grep -q '2 animals'
+"$PROGRAM" in.fasta --report | grep -q '2 animals'
 "$PROGRAM" --help | grep -q usage

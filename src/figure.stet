@@ -1,0 +1,81 @@
+// The shapes that show the network, and where each goes. The picture module writes them as SVG.
+import ./layout { Disc, Point, tick_spacing }
+import ./network { Network }
+import ./spanning { Link }
+
+// Sizes are in pixels.
+pub const ring_offset = 4.5  // from a circle's edge to the middle of its ring
+const ring_room = 6.0
+pub const diamond_radius = 5.5
+
+// `shares` has the number of animals from each site.
+pub type Shape = circle(radius: F64, shares: List<Size>, has_ring: Bool) | diamond
+
+// `disc` covers the shape and its ring.
+pub data Node { shape: Shape, disc: Disc }
+
+// `ticks` has the middle of each tick.
+pub data Line { from: Point, to: Point, ticks: List<Point> }
+
+// The nodes and lines are in the order of the network's nodes and links.
+pub data Figure { nodes: List<Node>, lines: List<Line>, unit_radius: F64 }
+
+pub fn Figure.of(network: Network) -> Figure {
+  claim result.nodes.size == network.nodes.size and result.lines.size == network.links.size
+  claim every index, node in result.nodes { shows(node.shape, network, index) }
+  claim every index, line in result.lines { line.ticks.size == network.links[index].changes }
+
+  unit_radius = radius_of_one_animal(network)
+  shapes = List.filled_by(network.nodes.size, node => shape_of(network, node, unit_radius))
+  discs = layout.arrange(shapes.map(outer_radius), network.links)
+  Figure {
+    nodes: List.filled_by(shapes.size, node => Node { shape: shapes[node], disc: discs[node] }),
+    lines: network.links.map(link => line_of(link, discs)),
+    unit_radius,
+  }
+}
+
+// A variant is a circle of its own animals, ringed if none is captive. Nothing else is a circle.
+spec fn shows(shape: Shape, network: Network, node: Int) -> Bool {
+  variant = network.survey.variants.get(node) else return shape is :diamond
+  :circle(_, shares, has_ring) = shape else return false
+  network.survey.sites.are_shares(shares, variant.animals)
+    and has_ring == network.survey.is_absent_from_captivity(variant)
+}
+
+fn shape_of(network: Network, node: Size, unit_radius: F64) -> Shape {
+  claim shows(result, network, node)
+
+  variant = network.survey.variants.get(node) else return :diamond
+  :circle(
+    unit_radius * F64(variant.animals.size).sqrt(),
+    network.survey.sites.shares(variant.animals),
+    network.survey.is_absent_from_captivity(variant),
+  )
+}
+
+// A circle's area is in proportion to its animals. One animal's shrinks if a variant is very
+// common, but always stays larger than a diamond.
+fn radius_of_one_animal(network: Network) -> F64 {
+  commonest = network.survey.variants.first() else panic("a survey has an animal")
+  (80.0 / F64(commonest.animals.size).sqrt()).clamp(7.0, 11.0)
+}
+
+fn outer_radius(shape: Shape) -> F64 {
+  match shape {
+    :circle(radius, _, has_ring) => if has_ring { radius + ring_room } else { radius }
+    :diamond => diamond_radius
+  }
+}
+
+fn line_of(link: Link, discs: [Disc]) -> Line {
+  claim result.ticks.size == link.changes
+
+  (a, b) = (discs[link.a], discs[link.b])
+  along = (b.center - a.center).normalize() else panic("nodes are apart")
+  span = tick_spacing * F64(link.changes - 1)
+  start = a.radius + (layout.gap_between(a, b) - span) / 2.0
+  ticks =
+    List.filled_by(link.changes, tick => a.center + along * (start + tick_spacing * F64(tick)))
+  Line { from: a.center, to: b.center, ticks }
+}

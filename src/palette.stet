@@ -1,0 +1,40 @@
+// A color for each site. Captive sites are gray, so that color always means a wild population.
+import colors { Color }
+import math { tau }
+import ./sites { Site }
+
+// These stay distinct for most color-blind readers, and leave red for the rings.
+const first_wild = [
+  "#0072b2", "#e69f00", "#009e73", "#cc79a7", "#56b4e9", "#f0e442", "#6a3d9a", "#8c510a",
+]
+
+pub fn of(sites: [Site]) -> List<Color> {
+  captive_count = sites.count(site => site.is_captive)
+  var palette = List<Color>(), captives = 0
+  for index, site in sites {
+    if site.is_captive {
+      captives += 1
+      palette.push(colors.oklab(0.9 - 0.5 * F64(captives) / F64(captive_count + 1), 0.0, 0.0))
+    } else {
+      palette.push(wild(index - captives))
+    }
+  }
+
+  palette
+}
+
+fn wild(index: Int) -> Color {
+  if first_wild.get(index) is some(code) { return colors.parse(code) else panic("that's a color") }
+
+  // Steps of the golden angle keep each new hue away from the last few.
+  hue = F64(index) * tau * 0.381966
+  colors.oklab([0.5, 0.68, 0.85][index % 3], 0.11 * hue.cos(), 0.11 * hue.sin())
+}
+
+test "sites get different colors, and only captive ones are gray" {
+  palette = of(List.filled_by(60, index => Site { name: "", is_captive: index % 10 == 3 }))
+  expect Set.of(palette.map(color => color.rgba)).size == 60
+  for index, color in palette {
+    expect (color.red() == color.green() == color.blue()) == (index % 10 == 3)
+  }
+}

@@ -1,0 +1,76 @@
+// Draws the network as an SVG document.
+import colors { Color }
+import markup
+import vectors { vec2 }
+import ./figure { Figure, Line, Node, diamond_radius, ring_offset }
+import ./layout { Point }
+import ./network { Network }
+import ./palette
+import ./report
+import ./svg
+
+const margin = 28.0
+const tick_length = 10.0
+
+pub fn draw(network: Network) -> Text {
+  shapes = Figure.of(network)
+  site_colors = palette.of(network.survey.sites.list)
+
+  var parts = List<Html>()
+  for index, line in shapes.lines {
+    parts.push(
+      svg.group("link", report.describe_link(network, network.links[index]), draw_line(line))
+    )
+  }
+
+  for index, node in shapes.nodes {
+    (class, title) = match node.shape {
+      :circle(..) => ("variant", report.describe_variant(network, index).join("\n"))
+      :diamond => ("inferred", "{network.name(index)}: inferred, and not seen in any animal")
+    }
+
+    parts.push(svg.group(class, title, draw_node(node, site_colors)))
+  }
+
+  (low, high) = bounds(shapes)
+  margins = vec2(margin, margin)
+  size = high - low + margins * 2.0
+  svg.document(size, report.headline(network.survey), [svg.moved(margins - low, parts)])
+}
+
+fn bounds(shapes: Figure) -> (Point, Point) {
+  var low = shapes.nodes[0].disc.center, high = low
+  for node in shapes.nodes {
+    reach = vec2(node.disc.radius, node.disc.radius)
+    low = low.min(node.disc.center - reach)
+    high = high.max(node.disc.center + reach)
+  }
+
+  (low, high)
+}
+
+fn draw_line(line: Line) -> List<Html> {
+  across = (line.to - line.from).normalize_or_zero().perpendicular() * (tick_length / 2.0)
+  var parts: List<Html> = [svg.line("line", line.from, line.to)]
+  for tick in line.ticks { parts.push(svg.line("tick", tick - across, tick + across)) }
+  parts
+}
+
+fn draw_node(node: Node, site_colors: [Color]) -> List<Html> {
+  center = node.disc.center
+  :circle(radius, shares, has_ring) =
+    node.shape else return [svg.diamond("diamond", center, diamond_radius)]
+
+  var parts = List<Html>(), drawn = 0
+  if has_ring { parts.push(svg.circle("ring", center, radius + ring_offset)) }
+  total = F64(shares.sum())
+  for site, share in shares {
+    if share == 0 { continue }
+    (from, to) = (F64(drawn) / total, F64(drawn + share) / total)
+    parts.push(svg.slice(center, radius, from, to, site_colors[site]))
+    drawn += share
+  }
+
+  parts.push(svg.circle("outline", center, radius))
+  parts
+}

@@ -1,0 +1,83 @@
+// These tests read the finished SVG, as a viewer would.
+import ./fasta
+import ./herds { Animal }
+import ./survey { Survey }
+
+fn picture_of(text: Str) -> Text { draw(Network.of(Survey.of(fasta.parse(text), ["zoo"]))) }
+
+fn between(text: Str, start: Str, end: Str) -> Str {
+  rest = text.cut_text(start).1 else panic("no {start} in {text}")
+  rest.cut_text(end).0
+}
+
+// Returns the contents of each group of this class.
+fn groups(picture: Str, class: Str) -> List<Text> {
+  pieces = picture.split_text("<g class=\"{class}\">").map(piece => copy piece.cut_text("</g>").0)
+  copy pieces[1..]
+}
+
+// Returns the animals that a circle's tooltip names. A generated herd names them by index.
+fn named_animals(circle: Str) -> List<Int> {
+  site_lines = between(circle, "<title>", "</title>").lines()
+  site_lines[1..].flat_map(line => {
+    between(line, ": ", "\n").split(',').map(name => name.trim().to_int() else panic("an index"))
+  })
+}
+
+test "the picture keeps the rules" (first: Animal, others: List<Animal>) {
+  animals = herds.herd(first, others)
+  network = Network.of(herds.survey_of(animals))
+  picture = draw(network)
+
+  circles = groups(picture, "variant")
+  expect circles.flat_map(circle => named_animals(circle)).sorted()
+    == List.filled_by(animals.size, animal => animal)
+
+  var carrier_of = Map<Text, Animal>()
+  for circle in circles {
+    inside = named_animals(circle).map(index => animals[index])
+    carrier_of[between(circle, "<title>", ":")] = inside[0]
+    expect circle.count("\"slice\"") == Set.of(inside.map(animal => animal.site)).size
+    expect circle.count("\"ring\"") == Int(inside.all(animal => animal.site != :captive))
+  }
+
+  links = groups(picture, "link")
+  expect links.size == network.links.size
+  for link in links {
+    ticks = link.count("\"tick\"")
+    expect ticks == between(link, "(", ")").words().count()
+    a = carrier_of.get(between(link, "<title>", " to ")) else continue
+    b = carrier_of.get(between(link, " to ", ":")) else continue
+    expect ticks == herds.differences(animals, a, b)
+  }
+
+  inferred = groups(picture, "inferred")
+  expect inferred.size == network.inferred_count()
+  for node in inferred {
+    expect node.contains("<polygon") and not node.contains("<circle") and not node.contains("slice")
+  }
+}
+
+test "a circle's area and slices follow its animals" {
+  circles = groups(picture_of(">1|zoo\nA\n>2|x\nA\n>3|x\nA\n>4|x\nA\n>5|x\nC"), "variant")
+  expect circles.map(circle => copy between(circle.cut_text("outline").1 else "", " r=\"", "\""))
+    == ["22.00", "11.00"]
+
+  node = Node {
+    shape: :circle(10.0, [1, 0, 3], false),
+    disc: layout.Disc { center: vec2(20.0, 20.0), radius: 10.0 },
+  }
+
+  parts = draw_node(node, [colors.rgb(1, 1, 1), colors.rgb(2, 2, 2), colors.rgb(3, 3, 3)])
+  arc = "A10.00,10.00 0 0 1"
+  expect between(parts[0].text(), "fill=\"", " Z")
+    == "#010101\" d=\"M20.00,20.00 L20.00,10.00 {arc} 27.07,12.93 {arc} 30.00,20.00"
+  expect between(parts[1].text(), "fill=\"", " Z")
+    == "#030303\" d=\"M20.00,20.00 L30.00,20.00 {arc} 12.93,27.07 {arc} 20.00,10.00"
+}
+
+test "names can't add markup" {
+  picture = picture_of(">a&b|zoo\nA\n>c\u{1}|<script>\nC")
+  expect picture.contains("a&amp;b") and picture.contains("&lt;script&gt;")
+  expect not picture.contains("<script") and not picture.contains("\u{1}")
+}

@@ -1,0 +1,9 @@
+<style>
+  text { font: 13px Helvetica, Arial, sans-serif; fill: #22272e }
+  .line { stroke: #8b949e; stroke-width: 1.5 }
+  .tick { stroke: #22272e; stroke-width: 1.6 }
+  .slice { stroke: white; stroke-width: 0.6; stroke-linejoin: round }
+  .outline { fill: none; stroke: #22272e; stroke-width: 1 }
+  .ring { fill: white; stroke: #d1103a; stroke-width: 2.6 }
+  .diamond { fill: white; stroke: #22272e; stroke-width: 1.3 }
+</style>
