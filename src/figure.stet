@@ -1,6 +1,8 @@
 // The shapes that show the network, and where each goes. The picture module writes them as SVG.
-import ./layout { Disc, Point, tick_spacing }
+import ./geometry { Disc, Point }
+import ./layout
 import ./network { Network }
+import ./spacing { tick_spacing }
 import ./spanning { Link }
 
 // Sizes are in pixels.
@@ -74,7 +76,7 @@ fn line_of(link: Link, discs: [Disc]) -> Line {
   (a, b) = (discs[link.a], discs[link.b])
   along = (b.center - a.center).normalize() else panic("nodes are apart")
   span = tick_spacing * F64(link.changes - 1)
-  start = a.radius + (layout.gap_between(a, b) - span) / 2.0
+  start = a.radius + (a.gap_to(b) - span) / 2.0
   ticks =
     List.filled_by(link.changes, tick => a.center + along * (start + tick_spacing * F64(tick)))
   Line { from: a.center, to: b.center, ticks }

@@ -1,29 +1,13 @@
 // Places the nodes on the page, so that distances there follow distances through the network.
 import graph
 import math { tau }
-import vectors { Vec2, vec2 }
+import vectors { vec2 }
+import ./geometry { Disc, Point, direction }
+import ./spacing { best_length }
 import ./spanning { Link }
 
-pub type Point = Vec2<F64>
-
-// Sizes are in pixels.
-pub const tick_spacing = 6.0
-pub const node_gap = 18.0  // the least space between two nodes
-
-pub data Disc { center: Point, radius: F64 }
-
-// The least length of a link between its nodes' edges, which leaves room for every tick.
-pub fn room_for(link: Link) -> F64 { node_gap + tick_spacing * F64(link.changes) }
-
-// The length that a link would best have, between its nodes' edges.
-pub fn best_length(link: Link) -> F64 { 34.0 + 11.0 * F64(link.changes) }
-
-pub fn gap_between(a: Disc, b: Disc) -> F64 { (a.center - b.center).length() - a.radius - b.radius }
-
-pub fn direction(angle: F64) -> Point { vec2(angle.cos(), angle.sin()) }
-
-// Returns a disc for each radius. No two are closer than `node_gap`, and every link has its room.
-// The links have to join all the nodes.
+// Returns a disc for each radius. No two touch, and every link has room for its ticks and passes
+// under no other node. The links have to join all the nodes.
 pub fn arrange(radii: [F64], links: [Link]) -> List<Disc> {
   paths = shortest_paths(radii, links)
   var centers = fan_out(paths)
@@ -32,7 +16,8 @@ pub fn arrange(radii: [F64], links: [Link]) -> List<Disc> {
 
   var discs =
     List.filled_by(radii.size, node => Disc { center: centers[node], radius: radii[node] })
-  spread(edit discs, links)
+  spacing.untangle(edit discs, links)
+  spacing.spread(edit discs, links)
   discs
 }
 
@@ -112,36 +97,4 @@ fn turn_wide(edit centers: List<Point>) {
   width = offsets.sum(offset => offset.x * offset.x - offset.y * offset.y)
   turn = direction(-skew.atan2(width) / 2.0)
   centers = offsets.map(offset => offset.rotate(turn))
-}
-
-// Pushes crowded nodes apart, and enlarges the whole picture for as long as that isn't enough.
-fn spread(edit discs: List<Disc>, links: [Link]) {
-  loop {
-    for _ in 0..20 {
-      var has_moved = false
-      for link in links {
-        has_moved |= separate(edit discs, link.a, link.b, room_for(link))
-      }
-
-      for a in 0..discs.size {
-        for b in 0..a { has_moved |= separate(edit discs, a, b, node_gap) }
-      }
-
-      if not has_moved { return }
-    }
-
-    for edit disc in discs { disc.center *= 1.06 }
-  }
-}
-
-// Returns whether the two had to move. They go a little farther than they must, so that they
-// settle.
-fn separate(edit discs: List<Disc>, a: Size, b: Size, least_gap: F64) -> Bool {
-  shortfall = least_gap - gap_between(discs[a], discs[b])
-  if shortfall <= 0.0 { return false }
-
-  away = (discs[a].center - discs[b].center).normalize() else direction(F64(a))
-  discs[a].center += away * (shortfall / 2.0 + 1.0)
-  discs[b].center -= away * (shortfall / 2.0 + 1.0)
-  true
 }

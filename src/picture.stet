@@ -3,7 +3,7 @@ import colors { Color }
 import markup
 import vectors { vec2 }
 import ./figure { Figure, Line, Node, diamond_radius, ring_offset }
-import ./layout { Point }
+import ./geometry { Point }
 import ./network { Network }
 import ./palette
 import ./report

@@ -65,7 +65,7 @@ test "a circle's area and slices follow its animals" {
 
   node = Node {
     shape: :circle(10.0, [1, 0, 3], false),
-    disc: layout.Disc { center: vec2(20.0, 20.0), radius: 10.0 },
+    disc: geometry.Disc { center: vec2(20.0, 20.0), radius: 10.0 },
   }
 
   parts = draw_node(node, [colors.rgb(1, 1, 1), colors.rgb(2, 2, 2), colors.rgb(3, 3, 3)])

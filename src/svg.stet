@@ -3,7 +3,7 @@ import colors { Color }
 import markup
 import math { tau }
 import vectors { vec2 }
-import ./layout { Point, direction }
+import ./geometry { Point, direction }
 
 const style: Html = embed "style.html"
 
