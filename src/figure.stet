@@ -1,9 +1,9 @@
 // The shapes that show the network, and where each goes. The picture module writes them as SVG.
-import ./geometry { Disc, Point }
+import ./geometry { Disc, Point, Segment }
 import ./layout
+import ./marks { Label }
 import ./network { Network }
-import ./spacing { tick_spacing }
-import ./spanning { Link }
+import ./spacing
 
 // Sizes are in pixels.
 pub const ring_offset = 4.5  // from a circle's edge to the middle of its ring
@@ -17,10 +17,10 @@ pub type Shape = circle(radius: F64, shares: List<Size>, has_ring: Bool) | diamo
 pub data Node { shape: Shape, disc: Disc }
 
 // `ticks` has the middle of each tick.
-pub data Line { from: Point, to: Point, ticks: List<Point> }
+pub data Line { segment: Segment, ticks: List<Point> }
 
-// The nodes and lines are in the order of the network's nodes and links.
-pub data Figure { nodes: List<Node>, lines: List<Line>, unit_radius: F64 }
+// The lists are in the order of the network's nodes and links.
+pub data Figure { nodes: List<Node>, lines: List<Line>, labels: List<Label>, unit_radius: F64 }
 
 pub fn Figure.of(network: Network) -> Figure {
   claim result.nodes.size == network.nodes.size and result.lines.size == network.links.size
@@ -30,9 +30,11 @@ pub fn Figure.of(network: Network) -> Figure {
   unit_radius = radius_of_one_animal(network)
   shapes = List.filled_by(network.nodes.size, node => shape_of(network, node, unit_radius))
   discs = layout.arrange(shapes.map(outer_radius), network.links)
+  lines = lines_of(network, discs)
   Figure {
     nodes: List.filled_by(shapes.size, node => Node { shape: shapes[node], disc: discs[node] }),
-    lines: network.links.map(link => line_of(link, discs)),
+    lines,
+    labels: labels_of(network, discs, lines),
     unit_radius,
   }
 }
@@ -70,14 +72,37 @@ fn outer_radius(shape: Shape) -> F64 {
   }
 }
 
-fn line_of(link: Link, discs: [Disc]) -> Line {
-  claim result.ticks.size == link.changes
+fn lines_of(network: Network, discs: [Disc]) -> List<Line> {
+  claim result.size == network.links.size
+  claim every index, line in result { line.ticks.size == network.links[index].changes }
 
-  (a, b) = (discs[link.a], discs[link.b])
-  along = (b.center - a.center).normalize() else panic("nodes are apart")
-  span = tick_spacing * F64(link.changes - 1)
-  start = a.radius + (a.gap_to(b) - span) / 2.0
-  ticks =
-    List.filled_by(link.changes, tick => a.center + along * (start + tick_spacing * F64(tick)))
-  Line { from: a.center, to: b.center, ticks }
+  segments = network.links.map(link => spacing.segment_of(link, discs))
+  List.filled_by(network.links.size, index => {
+    link = network.links[index]
+    others = segments[..index] + segments[index + 1..]
+    ticks = marks.place_ticks(discs[link.a], discs[link.b], link.changes, others)
+    Line { segment: segments[index], ticks }
+  })
+}
+
+// A label has the node's name, and the number of its animals if there are several.
+fn labels_of(network: Network, discs: [Disc], lines: [Line]) -> List<Label> {
+  segments = lines.map(line => line.segment)
+  var labels = List<Label>(), taken = copy discs
+  for line in lines {
+    taken.append(line.ticks.map(center => Disc { center, radius: marks.tick_length / 2.0 }))
+  }
+
+  for node, disc in discs {
+    var text = network.name(node)
+    if network.survey.variants.get(node) is some(variant) and variant.animals.size > 1 {
+      text.add(" ({variant.animals.size})")
+    }
+
+    label = marks.place_label(text, disc, segments, taken)
+    taken.extend(label.letters)
+    labels.push(label)
+  }
+
+  labels
 }

@@ -3,14 +3,14 @@ import colors { Color }
 import markup
 import vectors { vec2 }
 import ./figure { Figure, Line, Node, diamond_radius, ring_offset }
-import ./geometry { Point }
+import ./geometry { Point, Segment }
+import ./marks { tick_length }
 import ./network { Network }
 import ./palette
 import ./report
 import ./svg
 
 const margin = 28.0
-const tick_length = 10.0
 
 pub fn draw(network: Network) -> Text {
   shapes = Figure.of(network)
@@ -32,6 +32,11 @@ pub fn draw(network: Network) -> Text {
     parts.push(svg.group(class, title, draw_node(node, site_colors)))
   }
 
+  for index, label in shapes.labels {
+    class = if shapes.nodes[index].shape is :diamond { "label faint" } else { "label" }
+    parts.push(svg.text(class, label.center + vec2(0.0, 4.0), label.text))
+  }
+
   (low, high) = bounds(shapes)
   margins = vec2(margin, margin)
   size = high - low + margins * 2.0
@@ -39,19 +44,21 @@ pub fn draw(network: Network) -> Text {
 }
 
 fn bounds(shapes: Figure) -> (Point, Point) {
-  var low = shapes.nodes[0].disc.center, high = low
-  for node in shapes.nodes {
-    reach = vec2(node.disc.radius, node.disc.radius)
-    low = low.min(node.disc.center - reach)
-    high = high.max(node.disc.center + reach)
+  discs = shapes.nodes.map(node => node.disc) + shapes.labels.flat_map(label => label.letters)
+  var low = discs[0].center, high = low
+  for disc in discs {
+    reach = vec2(disc.radius, disc.radius)
+    low = low.min(disc.center - reach)
+    high = high.max(disc.center + reach)
   }
 
   (low, high)
 }
 
 fn draw_line(line: Line) -> List<Html> {
-  across = (line.to - line.from).normalize_or_zero().perpendicular() * (tick_length / 2.0)
-  var parts: List<Html> = [svg.line("line", line.from, line.to)]
+  Segment { from, to } = line.segment
+  across = (to - from).normalize_or_zero().perpendicular() * (tick_length / 2.0)
+  var parts: List<Html> = [svg.line("line", from, to)]
   for tick in line.ticks { parts.push(svg.line("tick", tick - across, tick + across)) }
   parts
 }

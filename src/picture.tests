@@ -81,3 +81,8 @@ test "names can't add markup" {
   expect picture.contains("a&amp;b") and picture.contains("&lt;script&gt;")
   expect not picture.contains("<script") and not picture.contains("\u{1}")
 }
+
+test "each node is labeled, with its count if it has several animals" {
+  picture = picture_of(">1|zoo\nCAA\n>2|x\nCAA\n>3|x\nACA\n>4|x\nAAC")
+  for label in ["V1 (2)", "V2", "V3", "i1"] { expect picture.count(">{label}</text>") == 1 }
+}

@@ -16,7 +16,7 @@ fn room_for(link: Link) -> F64 { node_gap + tick_spacing * F64(link.changes) }
 // The length that a link would best have, between its nodes' edges.
 pub fn best_length(link: Link) -> F64 { 34.0 + 11.0 * F64(link.changes) }
 
-fn segment_of(link: Link, discs: [Disc]) -> Segment {
+pub fn segment_of(link: Link, discs: [Disc]) -> Segment {
   Segment { from: discs[link.a].center, to: discs[link.b].center }
 }
 

@@ -1,5 +1,7 @@
 <style>
   text { font: 13px Helvetica, Arial, sans-serif; fill: #22272e }
+  .label { font-size: 11px; text-anchor: middle }
+  .faint { fill: #656d76; font-style: italic }
   .line { stroke: #8b949e; stroke-width: 1.5 }
   .tick { stroke: #22272e; stroke-width: 1.6 }
   .slice { stroke: white; stroke-width: 0.6; stroke-linejoin: round }
