@@ -4,6 +4,7 @@ import markup
 import vectors { vec2 }
 import ./figure { Figure, Line, Node, diamond_radius, ring_offset }
 import ./geometry { Point, Segment }
+import ./legend { Panel }
 import ./marks { tick_length }
 import ./network { Network }
 import ./palette
@@ -15,7 +16,37 @@ const margin = 28.0
 pub fn draw(network: Network) -> Text {
   shapes = Figure.of(network)
   site_colors = palette.of(network.survey.sites.list)
+  top = heading(network)
+  side = legend.draw(network.survey, site_colors, shapes.unit_radius)
+  body = draw_network(network, shapes, site_colors)
 
+  // The legend is on the left, so that it's in view when a large picture is first opened.
+  side_at = vec2(margin, top.size.y + 2.0 * margin)
+  body_at = side_at + vec2(side.size.x + margin, 0.0)
+  size = vec2(
+    max(margin + top.size.x, body_at.x + body.size.x) + margin,
+    side_at.y + max(side.size.y, body.size.y) + margin,
+  )
+  svg.document(size, report.headline(network.survey), [
+    svg.moved(vec2(margin, margin), top.parts),
+    svg.moved(side_at, side.parts),
+    svg.moved(body_at, body.parts),
+  ])
+}
+
+fn heading(network: Network) -> Panel {
+  title = report.headline(network.survey)
+  (coverage, length) = (report.coverage(network.survey), report.length(network))
+  parts: List<Html> = [
+    svg.text("title", vec2(0.0, 18.0), title),
+    svg.text("note", vec2(0.0, 42.0), coverage),
+    svg.text("note", vec2(0.0, 60.0), length),
+  ]
+  notes_width = max(legend.text_width(coverage), legend.text_width(length))
+  Panel { parts, size: vec2(max(1.7 * legend.text_width(title), notes_width), 64.0) }
+}
+
+fn draw_network(network: Network, shapes: Figure, site_colors: [Color]) -> Panel {
   var parts = List<Html>()
   for index, line in shapes.lines {
     parts.push(
@@ -38,9 +69,7 @@ pub fn draw(network: Network) -> Text {
   }
 
   (low, high) = bounds(shapes)
-  margins = vec2(margin, margin)
-  size = high - low + margins * 2.0
-  svg.document(size, report.headline(network.survey), [svg.moved(margins - low, parts)])
+  Panel { parts: [svg.moved(-low, parts)], size: high - low }
 }
 
 fn bounds(shapes: Figure) -> (Point, Point) {

@@ -86,3 +86,16 @@ test "each node is labeled, with its count if it has several animals" {
   picture = picture_of(">1|zoo\nCAA\n>2|x\nCAA\n>3|x\nACA\n>4|x\nAAC")
   for label in ["V1 (2)", "V2", "V3", "i1"] { expect picture.count(">{label}</text>") == 1 }
 }
+
+test "the legend ranks the sites, each beside the color of its slices" {
+  picture = picture_of(">1|zoo\nA\n>2|East\nA\n>3|West\nC\n>4|West\nC")
+  expect picture.contains(">1 of 2 variants is absent from captivity</text>")
+
+  cells = picture.split_text(" cell\"").map(piece => copy between(piece, ">", "<"))
+  expect cells[1..].join(" ") == "West East zoo 2 1 1 1 1 1 1 0 captive 1 0 -"
+
+  // The legend's three swatches come first, and then V1's slices, zoo and East, and V2's, West.
+  fills = picture.split_text("\"slice\" fill=").map(piece => copy piece.first_bytes(9))
+  expect fills[1..4] == [fills[6], fills[5], fills[4]]
+  expect Set.of(fills[1..4]).size == 3
+}

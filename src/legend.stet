@@ -1,0 +1,89 @@
+// The panel beside the network: a table of the sites, and a key to the symbols.
+import colors { Color }
+import markup
+import unicode
+import vectors { vec2 }
+import ./figure { diamond_radius, ring_offset }
+import ./geometry { Point }
+import ./marks { tick_length }
+import ./report
+import ./survey { Survey }
+import ./svg
+
+// Parts that fill the area from the origin to `size`.
+pub data Panel { parts: List<Html>, size: Point }
+
+// Sizes are in pixels.
+const row_height = 22.0
+const key_row_height = 32.0
+const key_width = 370.0
+const column_gap = 12.0
+
+// SVG can't measure text, so this is a generous guess, for text that's 13 pixels high.
+pub fn text_width(text: Str) -> F64 { 7.2 * F64(unicode.display_width(text)) }
+
+pub fn draw(survey: Survey, site_colors: [Color], unit_radius: F64) -> Panel {
+  sites = site_table(survey, site_colors)
+  symbols = key(unit_radius)
+  key_top = sites.size.y + 26.0
+  Panel {
+    parts: sites.parts + [svg.moved(vec2(0.0, key_top), symbols.parts)],
+    size: vec2(max(sites.size.x, symbols.size.x), key_top + symbols.size.y),
+  }
+}
+
+fn site_table(survey: Survey, site_colors: [Color]) -> Panel {
+  rows = report.site_table(survey)
+  var parts = List<Html>(), left = 22.0
+  for column in 0..rows[0].size {
+    var width = 0.0
+    for row in rows { width = max(width, text_width(row[column])) }
+
+    for index, row in rows {
+      (side, x) = if column == 0 { ("left", left) } else { ("right", left + width) }
+      class = if index == 0 { "{side} heading" } else { "{side} cell" }
+      parts.push(svg.text(class, vec2(x, row_height * F64(index) + 15.0), row[column]))
+    }
+
+    left += width + column_gap
+  }
+
+  for index, holding in survey.holdings() {
+    center = vec2(7.0, row_height * F64(index + 1) + 10.5)
+    parts.push(svg.slice(center, 7.0, 0.0, 1.0, site_colors[holding.site]))
+  }
+
+  size = vec2(left - column_gap, row_height * F64(rows.size))
+  parts.push(svg.line("rule", vec2(0.0, row_height - 1.0), vec2(size.x, row_height - 1.0)))
+  Panel { parts, size }
+}
+
+// The symbols are centered on the origin.
+fn key(unit_radius: F64) -> Panel {
+  origin = vec2(0.0, 0.0)
+  (along, across) = (vec2(15.0, 0.0), vec2(0.0, tick_length / 2.0))
+  one_animal = svg.circle("example", origin, unit_radius)
+  ring = svg.circle("ring", origin, unit_radius + ring_offset)
+  tick: List<Html> = [svg.line("line", -along, along), svg.line("tick", -across, across)]
+  entries: List<(List<Html>, Text)> = [
+    ([one_animal], "A variant in one animal. Area shows the count."),
+    ([ring, one_animal], "A variant that no captive animal has"),
+    (
+      [svg.diamond("diamond", origin, diamond_radius)],
+      "An inferred intermediate, seen in no animal",
+    ),
+    (tick, "One position at which a link's ends differ"),
+  ]
+
+  var parts = List<Html>()
+  for index, (symbol, meaning) in entries {
+    y = key_row_height * (F64(index) + 0.5)
+    parts.push(svg.moved(vec2(16.0, y), symbol))
+    parts.push(svg.text("meaning", vec2(44.0, y + 4.5), meaning))
+  }
+
+  bottom = key_row_height * F64(entries.size) + 22.0
+  note = "\"Only here\" counts the missing variants that no other site has."
+  parts.push(svg.text("faint", vec2(0.0, bottom - 4.0), note))
+  Panel { parts, size: vec2(key_width, bottom) }
+}
