@@ -144,8 +144,15 @@ fn step_aside(edit discs: List<Disc>, node: Size, link: Link) -> Bool {
   shortfall = segment.intrusion(discs[node], link_gap)
   if shortfall == 0.0 { return false }
 
-  center = discs[node].center
-  away = (center - segment.nearest_to(center)).normalize() else direction(F64(node))
+  // If the node is right on the link, its offset is only rounding error, which may point along it.
+  offset = discs[node].center - segment.nearest_to(discs[node].center)
+  sideways = if offset.length() > 0.001 {
+    offset
+  } else {
+    (segment.to - segment.from).perpendicular()
+  }
+
+  away = sideways.normalize() else direction(F64(node))
   push = away * (shortfall / 2.0 + 1.0)
   discs[node].center += push
   discs[link.a].center -= push

@@ -25,3 +25,9 @@ test "nodes that start on one spot or on one line are cleared" {
     expect segment_of(chain[0], discs).intrusion(discs[node], link_gap) == 0.0
   }
 }
+
+test "a node that's exactly on a link leaves it sideways" {
+  var discs = discs_at([(each(100.0, 100.1, 33.3), 0.0), (0.0, 0.0), (300.0, 0.0)])
+  expect step_aside(edit discs, 0, Link { a: 1, b: 2, changes: 1 })
+  expect (discs[0].center.y - discs[1].center.y).abs() > discs[0].radius + link_gap
+}
