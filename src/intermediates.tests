@@ -15,6 +15,10 @@ test "nothing is inferred where it would only tie" {
   expect inferred(each("AAAA CCCC", "AA AC CA CC", "A C G", "AAA CAA ACA AAC")) == []
 }
 
+test "an intermediate is found beside an alternative link that the first tree leaves out" {
+  expect inferred("GAGC CGGG GCAG CCGG CGAG") == ["GCGG"]
+}
+
 test "an intermediate that later ones make useless is removed" {
   sampled = sequences("CAAG ACAG AACG")
   var distances = Distances.of(sampled + sequences("AAAT AAAG"))

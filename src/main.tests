@@ -73,3 +73,18 @@ test "the input is never overwritten" with scenarios {
     expect scenarios.read_file("herd.fasta") == herd
   })
 }
+
+test "damaged input is drawn or refused, and never crashes" (position: u8, new_byte: u8?)
+    with scenarios {
+  var input = copy herd.bytes
+  index = Int(position) % input.size
+  if new_byte is some(byte) { input[index] = byte } else { input.truncate(index) }
+  with_tool(() => {
+    outcome = run_command("", input: input)
+    if outcome.exit_code == 0 {
+      expect outcome.stdout.ends_with("</svg>\n") and outcome.stderr == ""
+    } else {
+      expect outcome.exit_code == 1 and outcome.stdout == "" and outcome.stderr.count("\n") == 1
+    }
+  })
+}

@@ -1,7 +1,18 @@
 #!/bin/sh
-# Tries the built program, $PROGRAM. It runs in an empty folder.
+# Tries the built program, $PROGRAM, on real files. It runs in an empty folder.
 set -eu
 
 printf '>a|North\nACGT\n>b|captive\nACGA\n' > in.fasta
 "$PROGRAM" in.fasta --report | grep -q '2 animals'
 "$PROGRAM" --help | grep -q usage
+
+"$PROGRAM" in.fasta -o saved.svg
+"$PROGRAM" < in.fasta | cmp - saved.svg
+
+# An output that's a link to the input is refused too.
+ln -s in.fasta link.svg
+code=0
+"$PROGRAM" in.fasta -o link.svg 2> err || code=$?
+[ "$code" = 3 ]
+grep -q 'would overwrite the input' err
+grep -q ACGT in.fasta
