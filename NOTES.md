@@ -20,3 +20,21 @@
 5. An inferred intermediate is kept only if the network would be longer without it.
 6. An inferred intermediate never looks like a sample: it has no sample's sequence, holds no
    animals, and is never drawn as a circle or given a ring.
+
+## Other rules that a user would notice
+- Names of sites and of animals are matched whatever their case. A site is shown as first spelled.
+- A header's site follows its last `|`, so an animal's name may have bars in it.
+- An animal's name may appear only once, even at two sites, so that it's never counted twice.
+- A captive site that has no samples is refused, including the default one. Otherwise a misspelling
+  would put rings on variants that captivity holds.
+- Input with no position known in every sample is refused, since it would seem that nothing is
+  missing from captivity.
+- Sequences may be wrapped, spaced or in lower case. Other characters, such as `U` and `.`, are
+  refused.
+- Variants are numbered from the commonest, with ties in order of sequence. The order of the input
+  doesn't change the network, though it chooses the sites' colors.
+- A change such as `A12G` gives the base at the link's first end, its position in the input's
+  alignment counting from 1, and the base at the other end.
+- The same input always gives the same picture. It grows to fit every tick, and a link's length is
+  only a rough guide to its changes.
+- `--out` replaces a file all at once, and refuses to replace the input file.

@@ -12,7 +12,7 @@ import ./survey { Survey }
 // aligned sequences from a FASTA FILE, or from standard input. Each header is >ANIMAL|SITE.
 data Options {
   file: cli.FileOrDash?,
-  captive: List<Text>,  // a captive site, which may be repeated (default: captive)
+  captive: List<Text>,  // a captive site, in place of the one named "captive"
   out: cli.File?,       // save to this file, and print nothing
   report: Bool,         // write a text report in place of the picture
 }
