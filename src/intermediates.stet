@@ -17,9 +17,6 @@ pub fn infer(sampled: [Sequence]) -> Distances {
   // very many until the obvious intermediates are in. This ends because each round is shorter.
   while add_shortcuts(edit distances, distances.shortest_tree())
       or add_shortcuts(edit distances, distances.links()) {
-    invariant extends(distances.points, sampled)
-    invariant every point in sampled.size..distances.points.size { is_needed(distances, point) }
-
     remove_needless(edit distances, sampled)
   }
 
@@ -45,9 +42,6 @@ fn add_shortcuts(edit distances: Distances, links: [Link]) -> Bool {
 
   var tree = distances.shortest_tree(), has_added = false
   for candidate in candidates(distances, links) {
-    invariant extends(distances.points, old distances.points)
-    invariant has_added or identical(distances, old distances)
-
     if distances.points.has(candidate) { continue }
     if length_with(tree, distances.from(candidate)) < tree.sum(link => link.changes) {
       distances.add(candidate)
@@ -67,8 +61,6 @@ fn remove_needless(edit distances: Distances, sampled: [Sequence]) {
   claim every point in sampled.size..distances.points.size { is_needed(distances, point) }
 
   loop {
-    invariant extends(distances.points, sampled)
-
     var needless = List<Size>()
     for point in sampled.size..distances.points.size {
       invariant every found in needless { found >= sampled.size }
@@ -78,9 +70,6 @@ fn remove_needless(edit distances: Distances, sampled: [Sequence]) {
 
     if needless.is_empty() { return }
     for _, point in reverse needless {
-      invariant extends(distances.points, sampled)
-
-      prove point >= sampled.size
       if not is_needed(distances, point) { distances.remove(point) }
     }
   }

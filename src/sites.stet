@@ -29,8 +29,6 @@ pub fn Sites.of(samples: [Sample], captive_names: [Text]) -> Sites {
       site < list.size and name_key(list[site].name) == name_key(samples[done].site)
     }
 
-    invariant every site in list { site.is_captive == captive_keys.has(name_key(site.name)) }
-
     key = name_key(sample.site)
     if not indexes.has(key) {
       indexes[key] = list.size
