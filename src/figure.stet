@@ -26,6 +26,9 @@ pub fn Figure.of(network: Network) -> Figure {
   claim result.nodes.size == network.nodes.size and result.lines.size == network.links.size
   claim every index, node in result.nodes { shows(node.shape, network, index) }
   claim every index, line in result.lines { line.ticks.size == network.links[index].changes }
+  claim every index, link in network.links {
+    runs_between(result.lines[index], result.nodes[link.a].disc, result.nodes[link.b].disc)
+  }
 
   unit_radius = radius_of_one_animal(network)
   shapes = List.filled_by(network.nodes.size, node => shape_of(network, node, unit_radius))
@@ -45,6 +48,10 @@ spec fn shows(shape: Shape, network: Network, node: Int) -> Bool {
   :circle(_, shares, has_ring) = shape else return false
   network.survey.sites.are_shares(shares, variant.animals)
     and has_ring == network.survey.is_absent_from_captivity(variant)
+}
+
+spec fn runs_between(line: Line, a: Disc, b: Disc) -> Bool {
+  identical(line.segment.from, a.center) and identical(line.segment.to, b.center)
 }
 
 fn shape_of(network: Network, node: Size, unit_radius: F64) -> Shape {
@@ -73,8 +80,12 @@ fn outer_radius(shape: Shape) -> F64 {
 }
 
 fn lines_of(network: Network, discs: [Disc]) -> List<Line> {
+  require discs.size == network.nodes.size
   claim result.size == network.links.size
   claim every index, line in result { line.ticks.size == network.links[index].changes }
+  claim every index, link in network.links {
+    runs_between(result[index], discs[link.a], discs[link.b])
+  }
 
   segments = network.links.map(link => spacing.segment_of(link, discs))
   List.filled_by(network.links.size, index => {

@@ -1,5 +1,6 @@
 // These tests read the finished SVG, as a viewer would.
 import ./fasta
+import ./geometry { Disc }
 import ./herds { Animal }
 import ./survey { Survey }
 
@@ -58,6 +59,75 @@ test "the picture keeps the rules" (first: Animal, others: List<Animal>) {
   }
 }
 
+// Returns each point in text such as "M1,2 L3,4" or "1,2 3,4".
+fn points_in(text: Str) -> List<Point> {
+  text.words().map(word => {
+    (x, y) = word.trim_chars(commands).cut(',')
+    vec2(number(x), number(y else panic("no comma in {word}")))
+  })
+}
+
+const commands = ascii_set("ML")
+
+fn number(text: Str) -> F64 { text.to_float() else panic("{text} isn't a number") }
+
+fn paths(group: Str, class: Str) -> List<Segment> {
+  pieces = group.split_text("<path class=\"{class}\" d=\"").list()
+  pieces[1..].map(piece => {
+    [from, to] = points_in(piece.cut('"').0) else panic("a path has two ends")
+    Segment { from, to }
+  })
+}
+
+// Returns what each node hides, by its name. A ring is drawn first, and is the larger circle.
+fn drawn_nodes(picture: Str) -> Map<Text, Disc> {
+  var nodes = Map<Text, Disc>()
+  for circle in groups(picture, "variant") {
+    [x, y, radius] = ["cx", "cy", "r"].map(name => number(between(circle, " {name}=\"", "\"")))
+      else panic("there are three")
+    nodes[between(circle, "<title>", ":")] = Disc { center: vec2(x, y), radius }
+  }
+
+  for diamond in groups(picture, "inferred") {
+    corners = points_in(between(diamond, "points=\"", "\""))
+    center = (corners[0] + corners[2]) * 0.5
+    nodes[between(diamond, "<title>", ":")] = Disc {
+      center,
+      radius: (corners[0] - center).length(),
+    }
+  }
+
+  nodes
+}
+
+// The SVG's numbers have two decimal places.
+fn is_at(a: Point, b: Point) -> Bool { (a - b).length() < 0.03 }
+
+test "each link joins its own nodes, and its ticks can be counted" (
+  first: Animal,
+  others: List<Animal>,
+) {
+  picture = draw(Network.of(herds.survey_of(herds.herd(first, others))))
+  nodes = drawn_nodes(picture)
+  for link in groups(picture, "link") {
+    (a, b) = (between(link, "<title>", " to "), between(link, " to ", ":"))
+    [line] = paths(link, "line") else panic("a link has one line")
+    expect is_at(line.from, nodes[a].center) and is_at(line.to, nodes[b].center)
+    for name, disc in nodes {
+      if name != a and name != b { expect line.intrusion(disc, 5.0) == 0.0 }
+    }
+
+    ticks = paths(link, "tick")
+    middles = ticks.map(tick => (tick.from + tick.to) * 0.5)
+    for index, tick in ticks {
+      expect tick.crosses(line) and is_at(middles[index], line.nearest_to(middles[index]))
+      expect (tick.from - line.nearest_to(tick.from)).length() > 4.9
+      expect nodes.all((_, disc) => tick.intrusion(disc, 1.0) == 0.0)
+      expect middles[..index].all(other => (other - middles[index]).length() > 5.9)
+    }
+  }
+}
+
 test "a circle's area and slices follow its animals" {
   circles = groups(picture_of(">1|zoo\nA\n>2|x\nA\n>3|x\nA\n>4|x\nA\n>5|x\nC"), "variant")
   expect circles.map(circle => copy between(circle.cut_text("outline").1 else "", " r=\"", "\""))
@@ -65,7 +135,7 @@ test "a circle's area and slices follow its animals" {
 
   node = Node {
     shape: :circle(10.0, [1, 0, 3], false),
-    disc: geometry.Disc { center: vec2(20.0, 20.0), radius: 10.0 },
+    disc: Disc { center: vec2(20.0, 20.0), radius: 10.0 },
   }
 
   parts = draw_node(node, [colors.rgb(1, 1, 1), colors.rgb(2, 2, 2), colors.rgb(3, 3, 3)])
