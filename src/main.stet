@@ -24,26 +24,35 @@ Options is cli.Cli {
 // The ways that a run can fail. Each holds the message for the user.
 type Failure = bad_data(Text) | read_failed(Text) | write_failed(Text)
 
-fn read_alignment(path: Path?) -> fasta.Alignment {
-  bytes = io.reader_or_stdin(path).read_all() catch e { fail Failure.read_failed("{e}") }
+// `file` identifies the file that was read, if it was one, even when it came as standard input.
+data Input { bytes: List<u8>, file: io.Stat? }
+
+fn read_input(path: Path?) -> Input {
+  if path is some(named) {
+    return Input { bytes: io.reader(named).read_all(), file: io.stat(named) }
+  }
+
+  redirected = io.open_stdin() else return Input { bytes: io.read_stdin(), file: none }
+  Input { bytes: redirected.reader().read_all(), file: redirected.stat() }
+}
+
+fn read_alignment(bytes: [u8]) -> fasta.Alignment {
   text = bytes.utf8() else fail Failure.bad_data("the input isn't UTF-8 text")
   fasta.parse(text) catch e { fail Failure.bad_data(e.message()) }
 }
 
-fn refuse_to_overwrite(input: Path, out: Path) {
-  is_input = io.is_same_file(input, out) catch e {
-    fail Failure.write_failed("couldn't write the output: {e}")
-  }
-
-  if is_input {
+fn refuse_to_overwrite(input: io.Stat, out: Path) {
+  existing = io.stat(out) catch e { fail Failure.write_failed("couldn't write the output: {e}") }
+  if existing is some(file) and file.is_same_file(input) {
     fail Failure.write_failed("the output would overwrite the input")
   }
 }
 
 fn run(options: Options) {
-  (input, out) = (options.file?.path(), options.out?.path())
-  alignment = read_alignment(input)
-  if input is some(from) and out is some(to) { refuse_to_overwrite(from, to) }
+  input = read_input(options.file?.path()) catch e { fail Failure.read_failed("{e}") }
+  alignment = read_alignment(input.bytes)
+  out = options.out?.path()
+  if input.file is some(from) and out is some(to) { refuse_to_overwrite(from, to) }
 
   captive: List<Text> = if options.captive.is_empty() { ["captive"] } else { options.captive }
   surveyed = Survey.of(alignment, captive) catch e { fail Failure.bad_data(e.message()) }

@@ -16,3 +16,20 @@ code=0
 [ "$code" = 3 ]
 grep -q 'would overwrite the input' err
 grep -q ACGT in.fasta
+
+# So is the file that standard input is redirected from.
+for out in in.fasta link.svg; do
+  code=0
+  "$PROGRAM" -o "$out" < in.fasta 2> err || code=$?
+  [ "$code" = 3 ]
+  grep -q 'would overwrite the input' err
+  grep -q ACGT in.fasta
+done
+
+# Any other file is replaced, whether the input is redirected or piped.
+echo old > other.svg
+"$PROGRAM" -o other.svg < in.fasta
+cmp other.svg saved.svg
+echo old > other.svg
+cat in.fasta | "$PROGRAM" -o other.svg
+cmp other.svg saved.svg
