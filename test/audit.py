@@ -3,7 +3,9 @@
 
 The picture is read by an XML parser, and compared with what this script works out from the input.
 """
+import cmath
 import collections
+import itertools
 import math
 import os
 import pathlib
@@ -38,6 +40,26 @@ def with_class(element, name):
     return [each for each in element.iter() if each.get("class") == name]
 
 
+def points(shape):
+    """Returns the points that a path or a polygon goes through, each as x + yj."""
+    text = re.sub(r"A\S+ 0 0 1", "", shape.get("d") or shape.get("points"))
+    return [complex(float(x), float(y)) for x, y in re.findall(r"([-\d.]+),([-\d.]+)", text)]
+
+
+def disc(shape):
+    """Returns the center and radius of a circle or a diamond."""
+    if shape.get("points"):
+        corners = points(shape)
+        return sum(corners) / 4, abs(corners[0] - corners[2]) / 2
+    return complex(float(shape.get("cx")), float(shape.get("cy"))), float(shape.get("r"))
+
+
+def gap(point, start, end):
+    """Returns how far a point is from a line segment."""
+    along = min(max(((point - start) / (end - start)).real, 0), 1)
+    return abs(start + along * (end - start) - point)
+
+
 def distance(a, b):
     return sum(x != y for x, y in zip(a, b))
 
@@ -60,18 +82,56 @@ def shortest_length(pairs, without=None):
     return length
 
 
-def check_circles(picture, samples, known):
+def links_of_shortest_trees(pairs):
+    """A pair is in some shortest tree unless shorter links already join it. `pairs` is sorted."""
+    islands = {node: {node} for _, *ends in pairs for node in ends}
+    links = []
+    for _, equals in itertools.groupby(pairs, key=lambda pair: pair[0]):
+        joining = [(changes, a, b) for changes, a, b in equals if b not in islands[a]]
+        links += joining
+        for _, a, b in joining:
+            merged = islands[a] | islands[b]
+            islands.update(dict.fromkeys(merged, merged))
+    return links
+
+
+def check_slices(circle, sites, colors):
+    """The slices go once around the circle, and each site's is as wide as its share."""
+    center, radius = disc(with_class(circle, "outline")[0])
+    slices = with_class(circle, "slice")
+    assert sorted(each.get("fill") for each in slices) == sorted(colors[site] for site in sites)
+
+    shares = {colors[site]: count / sum(sites.values()) for site, count in sites.items()}
+    turned = -0.25
+    for each in slices:
+        share = shares[each.get("fill")]
+        turns = [turned, turned + share / 2, turned + share]
+        rim = [center + cmath.rect(radius, turn * math.tau) for turn in turns]
+        expected = rim if share == 1 else [center] + rim
+        assert len(points(each)) == len(expected)
+        assert all(abs(a - b) < 0.03 for a, b in zip(points(each), expected)), circle[0].text
+        turned += share
+
+    # A ring is filled, so it has to go under the slices, and has to show around them.
+    for ring in with_class(circle, "ring"):
+        assert ring is circle[1] and disc(ring)[0] == center and disc(ring)[1] > radius + 3
+
+
+def check_circles(picture, samples, known, colors):
     """Returns each circle's sequence, by its name."""
     sequences, counted = {}, []
     for circle in with_class(picture, "variant"):
         summary, *site_lines = circle[0].text.split("\n")
         animals = [name for line in site_lines for name in line.split(": ")[1].split(", ")]
         counted += animals
+        for site, names in (line.strip().split(": ") for line in site_lines):
+            assert {samples[name][0] for name in names.split(", ")} == {site}, summary
         [sequence] = {"".join(samples[name][1][at] for at in known) for name in animals}
         sequences[summary.split(":")[0]] = sequence
 
         sites = collections.Counter(samples[name][0] for name in animals)
         assert len(with_class(circle, "slice")) == len(sites), summary
+        check_slices(circle, sites, colors)
         assert len(with_class(circle, "ring")) == ("Captive" not in sites), summary
         radius = float(with_class(circle, "outline")[0].get("r"))
         assert math.isclose(radius, 11 * math.sqrt(len(animals)), abs_tol=0.01), summary
@@ -101,6 +161,86 @@ def check_links(picture, sequences, known):
     return sorted((ticks, a, b) for a, b, _, ticks in links)
 
 
+def check_table(legend, samples, known):
+    """Returns the color that the table of sites gives each one."""
+    held = collections.defaultdict(list)
+    for site, letters in samples.values():
+        held[site].append("".join(letters[at] for at in known))
+
+    expected = []
+    for site in held.keys() - {"Captive"}:
+        absent = set(held[site]) - set(held["Captive"])
+        only_here = absent.difference(*(held[other] for other in held if other != site))
+        expected.append([site, len(held[site]), len(set(held[site])), len(absent), len(only_here)])
+    expected.sort(key=lambda row: (-row[3], -row[4], row[0]))
+    expected.append(["Captive", len(held["Captive"]), len(set(held["Captive"])), "captive", "-"])
+
+    rows = collections.defaultdict(list)
+    cells = with_class(legend, "left cell") + with_class(legend, "right cell")
+    for cell in sorted(cells, key=lambda cell: (float(cell.get("y")), float(cell.get("x")))):
+        rows[float(cell.get("y"))].append(cell.text)
+    assert list(rows.values()) == [[str(cell) for cell in row] for row in expected]
+
+    colors = {}
+    for swatch in with_class(legend, "slice"):
+        top, bottom, _ = points(swatch)
+        [site] = [row[0] for y, row in rows.items() if top.imag < y < bottom.imag]
+        colors[site] = swatch.get("fill")
+    assert len(set(colors.values())) == len(held)
+    return colors
+
+
+def check_places(picture, body):
+    """Each link joins the nodes that it names, and nothing hides a node or a tick."""
+    groups = with_class(body, "variant") + with_class(body, "inferred")
+    nodes = {}
+    for group in groups:
+        outermost = with_class(group, "ring") or with_class(group, "outline") or [group[1]]
+        nodes[group[0].text.split(":")[0]] = disc(outermost[0])
+
+    # The network is on the page, clear of the legend on its left and the heading above it.
+    legend_edge, heading_edge = 398, 92
+    moves = [re.findall(r"[-\d.]+", group.get("transform")) for group in (body, body[0])]
+    offset = sum(complex(float(x), float(y)) for x, y in moves)
+    _, _, width, height = map(float, picture.get("viewBox").split())
+    for name, (center, radius) in nodes.items():
+        at = center + offset
+        assert legend_edge + radius < at.real < width - radius, name
+        assert heading_edge + radius < at.imag < height - radius, name
+        for other, (other_center, other_radius) in nodes.items():
+            assert other == name or abs(center - other_center) > radius + other_radius + 10
+
+    for link in with_class(body, "link"):
+        title = link[0].text
+        ends = title.split(":")[0].split(" to ")
+        [(start, end)] = [points(line) for line in with_class(link, "line")]
+        assert abs(start - nodes[ends[0]][0]) < 0.03 and abs(end - nodes[ends[1]][0]) < 0.03, title
+        for name, (center, radius) in nodes.items():
+            assert name in ends or gap(center, start, end) > radius + 5, title
+
+        middles = []
+        for tip, other_tip in map(points, with_class(link, "tick")):
+            middle = (tip + other_tip) / 2
+            assert gap(middle, start, end) < 0.03 and gap(tip, start, end) > 4.9, title
+            assert all(abs(middle - other) > 5.9 for other in middles), title
+            assert all(gap(at, tip, other_tip) > radius + 1 for at, radius in nodes.values()), title
+            middles.append(middle)
+
+
+def check_style(style):
+    """The marks that carry the rules show against the white page, and don't hide each other."""
+    rules = {
+        name: dict(each.strip().split(": ") for each in text.split(";"))
+        for name, text in re.findall(r"\.(\w+) \{(.*)\}", style.text)
+    }
+    for name in ["line", "tick", "ring", "outline", "diamond"]:
+        assert rules[name].keys() <= {"fill", "stroke", "stroke-width"}, name
+        assert min(bytes.fromhex(rules[name]["stroke"][1:])) < 0xA0, name
+        assert 1 <= float(rules[name]["stroke-width"]) <= 3, name
+    assert rules["outline"]["fill"] == "none" and rules["diamond"]["fill"] == "white"
+    assert "fill" not in rules["slice"]
+
+
 def audit(fasta):
     run = subprocess.run([os.environ["PROGRAM"]], input=fasta.encode(), capture_output=True)
     assert run.returncode == 0, run.stderr
@@ -111,7 +251,10 @@ def audit(fasta):
     columns = zip(*(letters for _, letters in samples.values()))
     known = [at for at, column in enumerate(columns) if set(column) <= set("ACGT")]
 
-    sequences = check_circles(picture, samples, known)
+    _, style, _, heading, legend, body = picture
+    check_style(style)
+    check_places(picture, body)
+    sequences = check_circles(picture, samples, known, check_table(legend, samples, known))
     sampled = set(sequences)
     links = check_links(picture, sequences, known)
     assert len(set(sequences.values())) == len(sequences)
@@ -121,11 +264,23 @@ def audit(fasta):
     )
     length = shortest_length(pairs)
     assert shortest_length(links) == length
+    drawn = sorted((ticks, *sorted(ends)) for ticks, *ends in links)
+    assert drawn == links_of_shortest_trees(pairs)
 
     inferred = set(sequences) - sampled
     assert len(with_class(picture, "inferred")) == len(inferred) > 0
     for node in inferred:
         assert shortest_length(pairs, without=node) > length, node
+
+    absent = len(with_class(body, "ring"))
+    as_sampled = shortest_length([pair for pair in pairs if sampled.issuperset(pair[1:])])
+    assert length < as_sampled
+    assert heading[0].text == f"{absent} of {len(sampled)} variants are absent from captivity"
+    assert heading[1].text.startswith(f"{len(samples):,} animals, compared at the {len(known)} of")
+    assert heading[2].text == (
+        f"Joining every variant takes {length:,} changes with {len(inferred)} inferred"
+        f" intermediates, and {as_sampled:,} without."
+    )
 
 
 audit((pathlib.Path(__file__).parent.parent / "examples/wallabies.fasta").read_text())
