@@ -1,11 +1,20 @@
 // Reads aligned DNA sequences from FASTA text, in which each header is `>ANIMAL|SITE`.
-import unicode
+import unicode { name_key }
 
 // `letters` are in upper case, and may include those that stand for an unknown base.
 pub data Sample { animal: Text, site: Text, letters: List<u8> }
 
 pub type Alignment { pub readonly samples: List<Sample>, pub readonly width: Size }
   claim every sample in @samples { sample.letters.size == @width }
+  claim @samples.size > 0 and @width > 0
+  claim has_distinct_animals(@samples)
+
+// No animal is listed twice, even in another case or at another site.
+spec fn has_distinct_animals(samples: [Sample]) -> Bool {
+  every a in 0..samples.size {
+    every b in 0..a { name_key(samples[a].animal) != name_key(samples[b].animal) }
+  }
+}
 
 pub type Error =
   | no_samples
@@ -36,15 +45,22 @@ const dna_letters = ascii_set("ACGTRYSWKMBDHVN-?")
 data Record { line: Int, sample: Sample }
 
 pub fn parse(text: Str) -> Alignment {
+  // No animal is dropped or made up.
+  claim if succeeds { result.samples.size == lines_of(text).count(is_header) }
+
   records = read_records(text)
   first = records.first() else fail Error.no_samples
   width = first.sample.letters.size
 
   var samples = List<Sample>(), first_lines = Map<Text, Int>()
   for record in take records {
+    invariant every sample in samples { first_lines.has(name_key(sample.animal)) }
+    invariant has_distinct_animals(samples)
+
     Record { line, sample } = take record
-    first_line = first_lines.get_or_insert(unicode.name_key(sample.animal), line)
-    if first_line != line { fail Error.repeated_animal(line, first_line) }
+    key = name_key(sample.animal)
+    if first_lines.get(key) is some(first_line) { fail Error.repeated_animal(line, first_line) }
+    first_lines[key] = line
     if sample.letters.is_empty() { fail Error.no_sequence(line) }
     if sample.letters.size != width { fail Error.unaligned(line, sample.letters.size, width) }
     samples.push(sample)
@@ -53,9 +69,17 @@ pub fn parse(text: Str) -> Alignment {
   Alignment { samples, width }
 }
 
+fn lines_of(text: Str) -> List<Str> { text.trim_prefix("\u{feff}").lines() }
+
+spec fn is_header(line: Str) -> Bool { line.trim().starts_with(">") }
+
 fn read_records(text: Str) -> List<Record> {
+  claim if succeeds { result.size == lines_of(text).count(is_header) }
+
   var records = List<Record>()
-  for index, content in text.trim_prefix("\u{feff}").lines() {
+  for index, content in lines_of(text) {
+    invariant records.size == lines_of(text)[..index].count(is_header)
+
     line = index + 1
     if content.is_blank() { continue }
     if content.trim().strip_prefix(">") is some(header) {

@@ -18,3 +18,46 @@ expect parse(">a|x\nAŁ") fails :bad_letter(2, 'Ł')
 expect parse(">a|x\n>b|x\nA") fails :no_sequence(1)
 expect parse(">a|x\nA\n>b|x") fails :no_sequence(3)
 expect parse(">a|x\nACG\n>b|x\nAC") fails :unaligned(3, 2, 3)
+
+// Names that are often the same animal's, in another case or with the accent typed apart.
+table Name    | spelling: Str | same_as: Str {
+  plain       | "rg1"         | "rg1"
+  upper       | "RG1"         | "rg1"
+  longer      | "rg11"        | "rg11"
+  with_bar    | "gb|rg1"      | "gb|rg1"
+  accented    | "Zoé"         | "zoé"
+  accent_last | "zoe\u{301}"  | "zoé"
+  unaccented  | "Zoe"         | "zoe"
+}
+
+type Letter = Int where 0 <= it <= 16
+type Wrap = Int where 1 <= it <= 5
+data Entry { name: Name, is_wild: Bool, letters: [Letter; 5], wrap: Wrap, is_lower: Bool }
+
+test "a file reads back as written, unless it repeats an animal" (first: Entry, more: List<Entry>) {
+  line_end = each("\n", "\r\n\n")
+  var text = "", written = List<Sample>(), header_lines = Map<Text, Int>()
+  for entry in [first] + more {
+    line = text.count("\n") + 1
+    site = if entry.is_wild { "Red Gorge" } else { "Zoo" }
+    letters = entry.letters.map(letter => "ACGTRYSWKMBDHVN-?"[letter])
+    text.add(">{entry.name.spelling}|{site}\n")
+    for piece in letters.chunks(entry.wrap) {
+      row = piece.utf8_lossy()
+      text.add("{if entry.is_lower { row.lower_ascii() } else { row }}{line_end}")
+    }
+
+    if header_lines.get(entry.name.same_as) is some(first_line) {
+      _ = parse(text) catch e {
+        expect e == :repeated_animal(line, first_line)
+        return
+      }
+
+      panic("a repeated animal was accepted")
+    }
+
+    header_lines[entry.name.same_as] = line
+    written.push(Sample { animal: entry.name.spelling, site, letters })
+    expect parse(text).samples == written
+  }
+}

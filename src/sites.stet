@@ -8,6 +8,15 @@ pub data Site { name: Text, is_captive: Bool }
 // `of_animal` has each sample's index in `list`.
 pub type Sites { pub readonly list: List<Site>, pub readonly of_animal: List<Size> }
   claim every site in @of_animal { site < @list.size }
+  claim every site in 0..@list.size { @of_animal.has(site) }
+  claim has_distinct_names(@list)
+
+// No site is listed twice, which would split its animals between two rows and two slices.
+spec fn has_distinct_names(sites: [Site]) -> Bool {
+  every a in 0..sites.size {
+    every b in 0..a { name_key(sites[a].name) != name_key(sites[b].name) }
+  }
+}
 
 // Names are matched whatever their case, or an animal at "zoo" would count as wild beside "Zoo".
 pub fn Sites.of(samples: [Sample], captive_names: [Text]) -> Sites {
@@ -25,6 +34,9 @@ pub fn Sites.of(samples: [Sample], captive_names: [Text]) -> Sites {
   for animal, sample in samples {
     invariant of_animal.size == animal
     invariant every name, site in indexes { site < list.size and name_key(list[site].name) == name }
+    invariant every site in list { indexes.has(name_key(site.name)) }
+    invariant has_distinct_names(list)
+    invariant every site in 0..list.size { of_animal.has(site) }
     invariant every done, site in of_animal {
       site < list.size and name_key(list[site].name) == name_key(samples[done].site)
     }
