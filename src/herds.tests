@@ -3,7 +3,7 @@ import ./fasta
 import ./survey { Survey }
 
 pub type Base = a | c | g | t
-pub type Site = captive | north | south
+pub type Site = captive | north | south | east
 pub type Position = Int where 0 <= it <= 11
 
 // An animal has an N at `unread` if that's one of its positions, which it is for about half.

@@ -58,11 +58,19 @@ pub fn group(sequences: [Sequence]) -> List<Variant> {
   variants.sorted_by(variant => (-variant.animals.size, variant.sequence[..]))
 }
 
-// Each animal is listed once, under its own sequence, and no variant is empty or split in two.
-pub spec fn is_grouping(variants: [Variant], sequences: [Sequence]) -> Bool {
-  (every animal in 0..sequences.size {
+// The animals are numbered below `count`, and each is listed once.
+pub spec fn counts_each_once(variants: [Variant], count: Int) -> Bool {
+  (every animal in 0..count {
     variants.sum(variant => variant.animals.count(each => each == animal)) == 1
   })
+    and every variant in variants {
+      every animal in variant.animals { animal < count }
+    }
+}
+
+// Each animal is listed once, under its own sequence, and no variant is empty or split in two.
+pub spec fn is_grouping(variants: [Variant], sequences: [Sequence]) -> Bool {
+  counts_each_once(variants, sequences.size)
     and (every variant in variants {
       variant.animals.size > 0 and every animal in variant.animals {
         animal < sequences.size and sequences[animal] == variant.sequence

@@ -1,0 +1,86 @@
+import ./fasta
+import ./herds { Animal }
+
+fn rows(survey: Survey) -> List<Text> { site_table(survey)[1..].map(row => row.join(" ")) }
+
+test "sites rank by missing variants, then by those only there, and then by name" {
+  // Many and Twin share three missing variants, and the other wild sites have one each.
+  holders = [
+    ("AA", "Zoo Annex Many"),
+    ("AC", "Twin Many"),
+    ("AG", "Twin Many Common"),
+    ("AT", "Twin Many"),
+    ("CA", "Rare"),
+    ("CC", "Annex Rare"),
+  ]
+
+  var text = ""
+  for (letters, sites) in holders {
+    for site in sites.words() { text.add(">{letters} {site}|{site}\n{letters}\n") }
+  }
+
+  expect rows(Survey.of(fasta.parse(text), ["zoo", "annex"])) == [
+    "Many 4 4 3 0",
+    "Twin 3 3 3 0",
+    "Rare 2 2 1 1",
+    "Common 1 1 1 0",
+    "Annex 2 2 captive -",
+    "Zoo 1 1 captive -",
+  ]
+}
+
+// Returns the sites of the animals that match this one.
+fn sites_holding(animals: [Animal], animal: Animal) -> Set<herds.Site> {
+  matching = animals.filter(other => herds.differences(animals, animal, other) == 0)
+  Set.of(matching.map(other => other.site))
+}
+
+// Returns one carrier of each variant that `among` has.
+fn carriers(animals: [Animal], among: [Animal]) -> List<Animal> {
+  var found = List<Animal>()
+  for animal in among {
+    if found.all(other => herds.differences(animals, animal, other) > 0) { found.push(animal) }
+  }
+
+  found
+}
+
+data Row { site: Text, animals: Int, variants: Int, absent: Int, only_here: Int }
+
+fn model_row(animals: [Animal], site: herds.Site) -> Row {
+  here = animals.filter(animal => animal.site == site)
+  holders = carriers(animals, here).map(carrier => sites_holding(animals, carrier))
+  absent = holders.filter(sites => not sites.has(:captive))
+  Row {
+    site: site.name,
+    animals: here.size,
+    variants: holders.size,
+    absent: absent.size,
+    only_here: absent.count(sites => sites.size == 1),
+  }
+}
+
+test "the table of sites and the headline are a plain count's" (
+  first: Animal,
+  others: List<Animal>,
+) {
+  // Animals differ at only two positions, so that sites often share a variant.
+  animals = herds.herd(first, others).map(animal => {
+    Animal { ..animal, bases: [animal.bases[0], animal.bases[1], :a, :a, :a, :a] }
+  })
+
+  wild = [herds.Site.east, :north, :south].map(site => model_row(animals, site))
+  ranked = wild.filter(row => row.animals > 0).sorted_by(row => (-row.absent, -row.only_here))
+  captive = model_row(animals, :captive)
+  survey = herds.survey_of(animals)
+  expect rows(survey)
+    == ranked.map(row => "{row.site} {row.animals} {row.variants} {row.absent} {row.only_here}")
+      + ["captive {captive.animals} {captive.variants} captive -"]
+
+  total = carriers(animals, animals).size
+  if total == captive.variants {
+    expect headline(survey) == "Every sampled variant is held in captivity"
+  } else {
+    expect headline(survey).starts_with("{total - captive.variants} of {total} variants")
+  }
+}
