@@ -58,3 +58,9 @@ pub spec fn takes_at_least(length: Int, points: [Sequence], without: Size?) -> B
 pub spec fn is_shortest(tree: [Link], points: [Sequence], without: Size?) -> Bool {
   spans(tree, points, without) and takes_at_least(total(tree), points, without)
 }
+
+// Those points can be joined in `length` changes, and in no fewer.
+pub spec fn is_length(length: Int, points: [Sequence], without: Size?) -> Bool {
+  takes_at_least(length, points, without)
+    and any tree: List<Link> { spans(tree, points, without) and total(tree) == length }
+}

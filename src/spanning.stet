@@ -1,4 +1,10 @@
 // Distances between sequences, and the shortest ways to join them all.
+part proofs/spanning
+
+import ./joining {
+  Nodes, is_length, is_measured, is_shortest, nodes_below, spans, takes_at_least, total,
+}
+import ./trees { bottleneck, is_grown, reached }
 import ./variants { Sequence }
 
 // The model of a distance, for claims.
@@ -25,6 +31,9 @@ pub type Distances {
     every b in 0..@points.size {
       @between[a][b] == differing_positions(@points[a], @points[b])
     }
+  }
+  claim every a in 0..@points.size {
+    every b in 0..@points.size { @between[a][b] == @between[b][a] }
   }
 
 pub fn Distances.of(points: [Sequence]) -> Distances {
@@ -64,30 +73,65 @@ pub data Link { a: Size, b: Size, changes: Size }
 // Returns a shortest tree that joins the points, by Prim's algorithm. Each link joins a new point,
 // `b`, to the first point or to the `b` of an earlier link.
 pub fn Distances.shortest_tree(self, without: Size? = none) -> List<Link> {
-  first = if without == 0 { 1 } else { 0 }
+  claim is_shortest(result, @points, without)
+  claim @is_greedy_tree(result, without)
+
+  first = first_point(without)
 
   // For each point that isn't joined yet, this has its shortest link to one that is.
   var pending = List<Link>(), tree = List<Link>()
   for b in first + 1..@points.size {
+    invariant every link in pending {
+      link.a == first
+        and first < link.b < b
+        and without != link.b
+        and link.b < @points.size
+        and link.changes == @between[first][link.b]
+    }
+
+    invariant has_distinct_ends(pending)
+    invariant every node: Size {
+      if first < node < b and without != node { is_waiting(pending, node) }
+    }
+
     if without != b {
       pending.push(Link { a: first, b, changes: @between[first][b] })
     }
   }
 
   while pending.find_min_by(link => link.changes) is some(nearest) {
+    invariant @is_greedy(tree, without)
+    invariant @is_frontier(pending, reached(tree, first), without)
+
+    spec before = pending
     joined = pending.swap_remove(nearest)
+    spec others = pending
     row = @between[joined.b]
-    for edit link in pending {
+    for done, edit link in pending {
+      invariant pending.size == others.size
+      invariant every i in 0..done { @is_updated(others[i], pending[i], joined.b) }
+      invariant every i in done..pending.size { pending[i] == others[i] }
+
       if row[link.b] < link.changes { link = Link { a: joined.b, b: link.b, changes: row[link.b] } }
     }
 
+    proof nearest_is_greedy(self, tree, without, before, nearest)
+    proof frontier_moves(self, reached(tree, first), without, before, nearest, pending)
     tree.push(joined)
   }
 
+  proof greedy_is_shortest(self, tree, without)
   tree
 }
 
+fn first_point(without: Size?) -> Size {
+  if without == 0 { 1 } else { 0 }
+}
+
+// Returns the fewest changes that join all the points, apart from `without`.
 pub fn Distances.length(self, without: Size? = none) -> Int {
+  claim is_length(result, @points, without)
+
   @shortest_tree(without).sum(link => link.changes)
 }
 
