@@ -64,3 +64,27 @@ pub spec fn is_length(length: Int, points: [Sequence], without: Size?) -> Bool {
   takes_at_least(length, points, without)
     and any tree: List<Link> { spans(tree, points, without) and total(tree) == length }
 }
+
+pub spec fn has_link(links: [Link], a: Int, b: Int) -> Bool {
+  any link in links {
+    (link.a == a and link.b == b) or (link.a == b and link.b == a)
+  }
+}
+
+pub spec fn is_in_a_shortest_tree(a: Int, b: Int, points: [Sequence]) -> Bool {
+  any tree: List<Link> { is_shortest(tree, points, none) and has_link(tree, a, b) }
+}
+
+// The links join all the points, and a pair has one just when some shortest tree links it.
+pub spec fn are_all_shortest_links(links: [Link], points: [Sequence]) -> Bool {
+  spans(links, points, none) and has_no_repeats(links) and every a in 0..points.size {
+    every b in a + 1..points.size { has_link(links, a, b) == is_in_a_shortest_tree(a, b, points) }
+  }
+}
+
+// Each link's lower end comes first, and no pair is linked twice.
+pub spec fn has_no_repeats(links: [Link]) -> Bool {
+  every i, link in links {
+    link.a < link.b and every j in 0..i { links[j].a != link.a or links[j].b != link.b }
+  }
+}

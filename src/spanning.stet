@@ -1,8 +1,9 @@
 // Distances between sequences, and the shortest ways to join them all.
-part proofs/spanning
+part proofs/spanning, proofs/links
 
 import ./joining {
-  Nodes, is_length, is_measured, is_shortest, nodes_below, spans, takes_at_least, total,
+  Nodes, are_all_shortest_links, has_link, has_no_repeats, is_in_a_shortest_tree, is_length,
+  is_measured, is_shortest, nodes_below, spans, takes_at_least, total,
 }
 import ./trees { bottleneck, is_grown, reached }
 import ./variants { Sequence }
@@ -138,15 +139,34 @@ pub fn Distances.length(self, without: Size? = none) -> Int {
 // Returns the longest link on the tree's path between each pair of points. Every shortest tree
 // gives the same answer.
 pub fn bottlenecks(tree: [Link]) -> List<List<Size>> {
+  proved require is_grown(tree, 0)
+  claim has_bottlenecks(result, tree)
+
   var longest = List.filled(tree.size + 1, List.filled(tree.size + 1, Size(0)))
   var joined: List<Size> = [0]
-  for link in tree {
-    for other in joined {
+  for done, link in tree {
+    invariant is_square(longest, tree.size + 1)
+    invariant every node: Size { joined.has(node) == reached(tree[..done], 0).has(node) }
+    invariant has_bottlenecks(longest, tree[..done])
+
+    proof trees.prefix_is_grown(tree, 0, done + 1)
+    spec before = longest
+    for filled, other in joined {
+      invariant is_square(longest, tree.size + 1)
+      invariant every a in 0..longest.size {
+        every b in 0..longest.size {
+          if (a == link.b) == (b == link.b) { longest[a][b] == before[a][b] }
+        }
+      }
+
+      invariant every node in joined[..filled] { has_row_entry(longest, before, link, node) }
+
       changes = max(longest[link.a][other], link.changes)
       longest[link.b][other] = changes
       longest[other][link.b] = changes
     }
 
+    proof bottlenecks_grow(tree[..done + 1], before, longest, joined)
     joined.push(link.b)
   }
 
@@ -161,13 +181,23 @@ pub fn Distances.links(self) -> List<Link> {
       and link.changes == differing_positions(@points[link.a], @points[link.b])
   }
 
-  longest = bottlenecks(@shortest_tree())
+  claim are_all_shortest_links(result, @points)
+
+  tree = @shortest_tree()
+  proof greedy_is_grown(self, tree, none)
+  longest = bottlenecks(tree)
   var links = List<Link>()
   for a, row in @between {
+    invariant @has_ties_before(links, tree, a, 0)
+
     for b in a + 1..row.size {
+      invariant @has_ties_before(links, tree, a, b)
+
+      prove longest[a][b] == bottleneck(tree, a, b)
       if row[b] == longest[a][b] { links.push(Link { a, b, changes: row[b] }) }
     }
   }
 
+  proof ties_are_the_shortest_links(self, tree, links)
   links
 }

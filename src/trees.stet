@@ -53,6 +53,13 @@ proof fn detour_is_no_better(tree: [Link], a: Size, via: Size, b: Size) {
   }
 }
 
+pub proof fn prefix_is_grown(tree: [Link], root: Size, size: Int) {
+  require is_grown(tree, root), 0 <= size <= tree.size
+  claim is_grown(tree[..size], root)
+
+  if size < tree.size { prefix_is_grown(tree[..tree.size - 1], root, size) }
+}
+
 pub proof fn grown_tree_joins(tree: [Link], root: Size) {
   require is_grown(tree, root)
   claim joins(tree, reached(tree, root))
@@ -229,5 +236,69 @@ proof fn merged_links_join(links: [Link], others: Nodes, leaf: Size, into: Size)
         others.with_key(leaf).has(node) and wider.has(node) == side.has(node)
       }
     }
+  }
+}
+
+// The index of the link that `bottleneck` finds.
+pub spec fn longest_link(tree: [Link], a: Size, b: Size) -> Int {
+  last = tree.last() else return -1
+  rest = tree[..tree.size - 1]
+  (from, to) = (merged(a, last.b, last.a), merged(b, last.b, last.a))
+  if (a == last.b or b == last.b) and bottleneck(rest, from, to) <= last.changes {
+    return rest.size
+  }
+
+  longest_link(rest, from, to)
+}
+
+spec fn is_closed_but_for(side: Nodes, tree: [Link], cut: Int) -> Bool {
+  every i, link in tree { i == cut or side.has(link.a) == side.has(link.b) }
+}
+
+pub proof fn longest_link_is_the_bottleneck(tree: [Link], root: Size, a: Size, b: Size) {
+  require is_grown(tree, root), reached(tree, root).has(a), reached(tree, root).has(b), a != b
+  claim 0 <= longest_link(tree, a, b) < tree.size
+  claim tree[longest_link(tree, a, b)].changes == bottleneck(tree, a, b)
+
+  if tree.last() is some(last) {
+    (from, to) = (merged(a, last.b, last.a), merged(b, last.b, last.a))
+    if from != to {
+      longest_link_is_the_bottleneck(tree[..tree.size - 1], root, from, to)
+    }
+  }
+}
+
+// Cutting the longest link between two nodes leaves one of them on each side of it.
+proof fn cut_parts_the_ends(tree: [Link], root: Size, a: Size, b: Size, side: Nodes, cut: Int) {
+  require is_grown(tree, root), reached(tree, root).has(a), reached(tree, root).has(b), a != b
+  require 0 <= cut < tree.size, cut == longest_link(tree, a, b), is_closed_but_for(side, tree, cut)
+  claim (side.has(a) == side.has(b)) == (side.has(tree[cut].a) == side.has(tree[cut].b))
+
+  last = tree[tree.size - 1]
+  rest = tree[..tree.size - 1]
+  (from, to) = (merged(a, last.b, last.a), merged(b, last.b, last.a))
+  if (a == last.b or b == last.b) and bottleneck(rest, from, to) <= last.changes {
+    all_go_with_root(rest, root, side)
+  } else {
+    longest_link_is_the_bottleneck(rest, root, from, to)
+    cut_parts_the_ends(rest, root, from, to, side, cut)
+  }
+}
+
+// A link can take the place of the longest one between its ends.
+pub proof fn exchange_still_joins(tree: [Link], root: Size, link: Link, cut: Int) {
+  require is_grown(tree, root), link.a != link.b
+  require reached(tree, root).has(link.a), reached(tree, root).has(link.b)
+  require 0 <= cut < tree.size, cut == longest_link(tree, link.a, link.b)
+  claim joins(tree.with_item_at(cut, link), reached(tree, root))
+
+  other = tree.with_item_at(cut, link)
+  grown_tree_joins(tree, root)
+  prove every side: Nodes {
+    if is_closed(side, other) { is_closed(side, tree) }
+  } by {
+    prove every i, kept in tree { i == cut or other[i] == kept }
+    prove other[cut] == link
+    cut_parts_the_ends(tree, root, link.a, link.b, side, cut)
   }
 }
