@@ -3,6 +3,7 @@
 // Finding the best set is the Steiner tree problem, which has no fast solution. So this is a greedy
 // search, in the spirit of median joining: it tries the consensus of three points, two of which are
 // linked, until none helps.
+import ./joining { takes_at_least }
 import ./spanning { Distances, Link, bottlenecks }
 import ./variants { Sequence }
 
@@ -32,6 +33,8 @@ pub spec fn extends(points: [Sequence], sampled: [Sequence]) -> Bool {
 
 // Whether the network would be longer without this point.
 pub fn is_needed(distances: Distances, point: Size) -> Bool {
+  claim result == takes_at_least(distances.length() + 1, distances.points, point)
+
   distances.length(without: point) > distances.length()
 }
 

@@ -1,5 +1,6 @@
 // The network: a node for each variant and each inferred intermediate, and the links between them.
 import ./intermediates
+import ./joining { are_all_shortest_links, is_length, takes_at_least }
 import ./spanning { Distances, Link, differing_positions }
 import ./survey { Survey }
 import ./variants { Sequence }
@@ -21,6 +22,15 @@ pub type Network {
     link.a < link.b < @nodes.size
       and link.changes == differing_positions(@nodes[link.a], @nodes[link.b])
   }
+  claim every node in @nodes { node.size == @survey.known.size }
+  claim are_all_shortest_links(@links, @nodes)
+  claim is_length(@length, @nodes, none)
+  claim is_length(@length_as_sampled, @nodes[..@survey.variants.size], none)
+
+  // Without any one intermediate, every way to join the other nodes is longer.
+  claim every node in @survey.variants.size..@nodes.size {
+    takes_at_least(@length + 1, @nodes, node)
+  }
 
 pub fn Network.of(survey: Survey) -> Network {
   claim result.survey == survey
@@ -28,6 +38,7 @@ pub fn Network.of(survey: Survey) -> Network {
 
   sampled = survey.variants.map(variant => variant.sequence)
   distances = intermediates.infer(sampled)
+  prove distances.points[..sampled.size] == sampled
   Network {
     survey,
     nodes: distances.points,

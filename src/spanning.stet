@@ -28,6 +28,7 @@ pub type Distances {
   pub readonly between: List<List<Size>> = [],
 }
   claim @between.size == @points.size and every row in @between { row.size == @points.size }
+  claim every point in @points { point.size == @points[0].size }
   claim every a in 0..@points.size {
     every b in 0..@points.size {
       @between[a][b] == differing_positions(@points[a], @points[b])

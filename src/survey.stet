@@ -12,6 +12,7 @@ pub type Survey {
   pub readonly sites: Sites,
 }
   claim @sites.of_animal.size == @alignment.samples.size
+  claim @variants.size > 0 and every variant in @variants { variant.sequence.size == @known.size }
   claim counts_each_once(@variants, @alignment.samples.size)
 
 pub type Error = no_known_positions | no_such_site(Text)
