@@ -3,14 +3,21 @@
 // Finding the best set is the Steiner tree problem, which has no fast solution. So this is a greedy
 // search, in the spirit of median joining: it tries the consensus of three points, two of which are
 // linked, until none helps.
-import ./joining { takes_at_least }
+part proofs/intermediates
+
+import ./joining {
+  Nodes, is_closed, is_length, is_shorter, is_shortest, joins, nodes_below, spans, takes_at_least,
+  total,
+}
 import ./spanning { Distances, Link, bottlenecks }
+import ./trees { is_grown, is_grown_over, reached }
 import ./variants { Sequence }
 
 // Returns the sampled sequences, followed by the intermediates.
 pub fn infer(sampled: [Sequence]) -> Distances {
   claim extends(result.points, sampled)
   claim every point in sampled.size..result.points.size { is_needed(result, point) }
+  claim result.points.size == sampled.size or is_shorter(result.points, sampled)
 
   var distances = Distances.of(sampled)
 
@@ -18,6 +25,8 @@ pub fn infer(sampled: [Sequence]) -> Distances {
   // very many until the obvious intermediates are in. This ends because each round is shorter.
   while add_shortcuts(edit distances, distances.shortest_tree())
       or add_shortcuts(edit distances, distances.links()) {
+    invariant distances.points == sampled or is_shorter(distances.points, sampled)
+
     remove_needless(edit distances, sampled)
   }
 
@@ -34,6 +43,7 @@ pub spec fn extends(points: [Sequence], sampled: [Sequence]) -> Bool {
 // Whether the network would be longer without this point.
 pub fn is_needed(distances: Distances, point: Size) -> Bool {
   claim result == takes_at_least(distances.length() + 1, distances.points, point)
+  claim result or can_do_without(distances.points, point)
 
   distances.length(without: point) > distances.length()
 }
@@ -42,13 +52,29 @@ pub fn is_needed(distances: Distances, point: Size) -> Bool {
 fn add_shortcuts(edit distances: Distances, links: [Link]) -> Bool {
   claim extends(distances.points, old distances.points)
   claim result or identical(distances, old distances)
+  claim if result { is_shorter(distances.points, old distances.points) }
 
   var tree = distances.shortest_tree(), has_added = false
   for candidate in candidates(distances, links) {
+    invariant is_shortest(tree, distances.points, none)
+    invariant if distances.points.size > 0 { is_grown_over(tree, distances.points.size) }
+    invariant if has_added {
+      is_shorter(distances.points, old distances.points)
+    } else {
+      identical(distances, old distances)
+    }
+
     if distances.points.has(candidate) { continue }
-    if length_with(tree, distances.from(candidate)) < tree.sum(link => link.changes) {
+    reach = distances.from(candidate)
+    spec direct = reach
+    length = length_with(tree, reach)
+    if length < tree.sum(link => link.changes) {
+      spec before = distances
       distances.add(candidate)
+      proof adding_can_join(before, distances, tree, direct, length)
       tree = distances.shortest_tree()
+      prove total(tree) <= length
+      prove is_shorter(distances.points, before.points)
       has_added = true
     }
   }
@@ -59,11 +85,14 @@ fn add_shortcuts(edit distances: Distances, links: [Link]) -> Bool {
 // Removes the intermediates that later ones have made useless. One may be needed again once another
 // has gone, so each is tested again just before it's removed.
 fn remove_needless(edit distances: Distances, sampled: [Sequence]) {
-  proved require extends(distances.points, sampled)
+  proved require extends(distances.points, sampled), is_shorter(distances.points, sampled)
   claim extends(distances.points, sampled)
   claim every point in sampled.size..distances.points.size { is_needed(distances, point) }
+  claim is_shorter(distances.points, sampled)
 
   loop {
+    invariant is_shorter(distances.points, sampled)
+
     var needless = List<Size>()
     for point in sampled.size..distances.points.size {
       invariant every found in needless { found >= sampled.size }
@@ -73,7 +102,13 @@ fn remove_needless(edit distances: Distances, sampled: [Sequence]) {
 
     if needless.is_empty() { return }
     for _, point in reverse needless {
-      if not is_needed(distances, point) { distances.remove(point) }
+      invariant is_shorter(distances.points, sampled)
+
+      if not is_needed(distances, point) {
+        spec before = distances
+        distances.remove(point)
+        proof removing_stays_shorter(before.points, distances.points, point, sampled)
+      }
     }
   }
 }
@@ -126,11 +161,33 @@ simd fn consensus(a: [u8], b: [u8], c: [u8]) -> Sequence {
 // and Houck, 1978). From the leaves in, each point keeps the shorter of its link in the tree and
 // its best way to the new point, and offers the longer to its parent.
 fn length_with(tree: [Link], take reach: List<Size>) -> Int {
+  require reach.size == tree.size + 1
+  claim if is_grown_over(tree, (old reach).size) { can_extend(tree, old reach, result) }
+
+  // `kept` are the links that have been counted, and `ways` those that `reach` has the lengths of.
+  spec direct = reach
+  spec var kept = List<Link>()
+  spec var ways = direct_links(direct)
   var length = 0
-  for _, link in reverse tree {
+  for left, link in reverse tree {
+    invariant reach.size == direct.size and ways.size == direct.size
+    invariant every node, way in ways {
+      way.changes == reach[node] and is_offered(way, tree, direct)
+    }
+
+    invariant every each in kept { is_offered(each, tree, direct) }
+    invariant total(kept) == length and kept.size == tree.size - left
+    invariant if is_grown_over(tree, direct.size) {
+      is_folded(kept, ways, reached(tree[..left], 0))
+    }
+
     length += min(link.changes, reach[link.b])
     reach[link.a] = min(reach[link.a], max(link.changes, reach[link.b]))
+    proof fold_leaf(tree, left, kept, ways)
+    spec kept = kept + [shorter(link, ways[link.b])]
+    spec ways = ways.with_item_at(link.a, shorter(ways[link.a], longer(link, ways[link.b])))
   }
 
+  proof fold_root(tree, direct, kept, ways)
   length + reach[0]
 }

@@ -65,6 +65,13 @@ pub spec fn is_length(length: Int, points: [Sequence], without: Size?) -> Bool {
     and any tree: List<Link> { spans(tree, points, without) and total(tree) == length }
 }
 
+// Some way to join `points` is shorter than every way to join `others`.
+pub spec fn is_shorter(points: [Sequence], others: [Sequence]) -> Bool {
+  any tree: List<Link> {
+    spans(tree, points, none) and takes_at_least(total(tree) + 1, others, none)
+  }
+}
+
 pub spec fn has_link(links: [Link], a: Int, b: Int) -> Bool {
   any link in links {
     (link.a == a and link.b == b) or (link.a == b and link.b == a)

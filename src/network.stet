@@ -32,6 +32,9 @@ pub type Network {
     takes_at_least(@length + 1, @nodes, node)
   }
 
+  // And together they shorten the network.
+  claim @nodes.size == @survey.variants.size or @length < @length_as_sampled
+
 pub fn Network.of(survey: Survey) -> Network {
   claim result.survey == survey
   claim result.nodes == intermediates.infer(survey.variants.map(variant => variant.sequence)).points

@@ -5,7 +5,7 @@ import ./joining {
   Nodes, are_all_shortest_links, has_link, has_no_repeats, is_in_a_shortest_tree, is_length,
   is_measured, is_shortest, nodes_below, spans, takes_at_least, total,
 }
-import ./trees { bottleneck, is_grown, reached }
+import ./trees { bottleneck, is_grown, is_grown_over, reached }
 import ./variants { Sequence }
 
 // The model of a distance, for claims.
@@ -48,6 +48,9 @@ pub fn Distances.of(points: [Sequence]) -> Distances {
 
 // Returns the distance from `sequence` to each point.
 pub fn Distances.from(self, sequence: Sequence) -> List<Size> {
+  claim result.size == @points.size
+  claim every index, point in @points { result[index] == differing_positions(sequence, point) }
+
   @points.map(point => count_changes(sequence, point))
 }
 
@@ -77,6 +80,7 @@ pub data Link { a: Size, b: Size, changes: Size }
 pub fn Distances.shortest_tree(self, without: Size? = none) -> List<Link> {
   claim is_shortest(result, @points, without)
   claim @is_greedy_tree(result, without)
+  claim if without is none and @points.size > 0 { is_grown_over(result, @points.size) }
 
   first = first_point(without)
 
@@ -122,6 +126,7 @@ pub fn Distances.shortest_tree(self, without: Size? = none) -> List<Link> {
     tree.push(joined)
   }
 
+  proof greedy_is_grown(self, tree, without)
   proof greedy_is_shortest(self, tree, without)
   tree
 }

@@ -17,6 +17,11 @@ pub spec fn is_grown(tree: [Link], root: Size) -> Bool {
   is_grown(rest, root) and reached(rest, root).has(last.a) and not reached(rest, root).has(last.b)
 }
 
+// The tree is grown from node 0, and reaches just the nodes below `count`.
+pub spec fn is_grown_over(tree: [Link], count: Int) -> Bool {
+  is_grown(tree, 0) and every node: Size { reached(tree, 0).has(node) == (node < count) }
+}
+
 // The longest link on the tree's path between two nodes.
 pub spec fn bottleneck(tree: [Link], a: Size, b: Size) -> Int {
   claim result >= 0
