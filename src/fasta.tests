@@ -19,6 +19,20 @@ expect parse(">a|x\n>b|x\nA") fails :no_sequence(1)
 expect parse(">a|x\nA\n>b|x") fails :no_sequence(3)
 expect parse(">a|x\nACG\n>b|x\nAC") fails :unaligned(3, 2, 3)
 
+test "a sequence may have just the bases, IUPAC's codes, gaps and blanks" {
+  for code in 0..256 {
+    letter = Char(u8(code))
+    input = ">a|x\nA{letter}A"
+    if letter is ' ' | '\t' | '\n' {
+      expect parse(input).width == 2
+    } else if "ACGTRYSWKMBDHVNacgtryswkmbdhvn-?".char_list().has(letter) {
+      expect parse(input).width == 3
+    } else {
+      expect parse(input) fails :bad_letter(2, _)
+    }
+  }
+}
+
 // Names that are often the same animal's, in another case or with the accent typed apart.
 table Name    | spelling: Str | same_as: Str {
   plain       | "rg1"         | "rg1"

@@ -84,3 +84,64 @@ test "the table of sites and the headline are a plain count's" (
     expect headline(survey).starts_with("{total - captive.variants} of {total} variants")
   }
 }
+
+// Returns the lines under a heading of the report.
+fn section(report: Str, heading: Str) -> List<Text> {
+  below = report.cut_text("\n{heading}\n").1 else return []
+  below.cut_text("\n\n").0.lines().map(line => copy line)
+}
+
+fn known_letters(animals: [Animal], animal: Animal) -> Text {
+  var letters = ""
+  for position, base in animal.bases {
+    if animals.all(other => other.unread != position) { letters.add(base.name) }
+  }
+
+  letters
+}
+
+test "the report lists every variant, from the commonest" (first: Animal, others: List<Animal>) {
+  // Each of the others comes up to four times, so that the counts vary.
+  animals =
+    herds.herd(first, others.flat_map(animal => List.filled(Int(animal.bases[5]) + 1, animal)))
+  var members = Map<Text, List<Int>>()
+  for index, animal in animals {
+    members.get_or_insert(known_letters(animals, animal), []).push(index)
+  }
+
+  var expected = List<Text>()
+  for rank, letters in members.keys().sorted().sorted_by(letters => -members[letters].size) {
+    group = members[letters]
+    is_held = group.any(index => animals[index].site == :captive)
+    count = group.size.with_noun("animal", "animals")
+    expected.push("  V{rank + 1}: {count}{if is_held { "" } else { ", absent from captivity" }}")
+    for site, here in group.group_by(index => animals[index].site) {
+      expected.push("    {site.name}: {here.map(index => "{index}").join(", ")}")
+    }
+  }
+
+  expect section(text(Network.of(herds.survey_of(animals))), "Variants") == expected
+}
+
+test "the report lists every link, with the input's positions" (
+  first: Animal,
+  others: List<Animal>,
+) {
+  animals = herds.herd(first, others)
+  network = Network.of(herds.survey_of(animals))
+  known = [0, 1, 2, 3, 4, 5].filter(position => animals.all(animal => animal.unread != position))
+  lines = section(text(network), "Links")
+  expect lines.size == network.links.size
+  for index, link in network.links {
+    (from, to) = (network.nodes[link.a], network.nodes[link.b])
+    differing = List.filled_by(known.size, at => at).filter(at => from[at] != to[at])
+    changes = differing.map(at => "{Char(from[at])}{known[at] + 1}{Char(to[at])}").join(" ")
+    count = differing.size.with_noun("change", "changes")
+    expect lines[index] == "  {network.name(link.a)} to {network.name(link.b)}: {count} ({changes})"
+  }
+}
+
+test "a name can't send control characters to a terminal" {
+  survey = Survey.of(fasta.parse(">a\u{1b}[2J|zoo\nA\n>b|x\u{1b}[2J\ry\nC"), ["zoo"])
+  expect text(Network.of(survey)).bytes.all(byte => byte >= ' ' or byte == '\n')
+}

@@ -70,3 +70,18 @@ test "sites are matched whatever their case, and ranked by what they'd add" {
     Holding { site: 0, animals: 2, variants: 2 },
   ]
 }
+
+test "a position that's left out is reported just when two animals differ there" (
+  first: Animal,
+  others: List<Animal>,
+) {
+  animals = herds.herd(first, others)
+  hidden = [0, 1, 2, 3, 4, 5].count(position => {
+    readable = animals.filter(animal => animal.unread != position)
+    readable.size < animals.size and Set.of(readable.map(animal => animal.bases[position])).size > 1
+  })
+
+  expect herds.survey_of(animals).hidden_differences() == hidden
+}
+
+expect survey_of(">a|x\nAN\n>b|x\nA-\n>c|x\nAC\n>d|x\nAC\n>e|x\nAG").hidden_differences() == 1
