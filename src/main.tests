@@ -66,6 +66,13 @@ test "the picture is printed, or saved with --out" with scenarios {
   })
 }
 
+test "--out leaves the old file or the new one, whatever fails" with scenarios {
+  with_tool(() => {
+    scenarios.write_file("herd.txt", "the old report")
+    scenarios.check_all_or_nothing("herd.fasta --report -o herd.txt")
+  })
+}
+
 test "the input is never overwritten" with scenarios {
   with_tool(() => {
     expect run_command("herd.fasta -o ./herd.fasta")
