@@ -58,3 +58,23 @@ test "the quick length with a new point is the model's" (words: [Word; 8], extra
   expect length_with(distances.shortest_tree(), distances.from(point))
     == model.shortest_length(points + [point])
 }
+
+// Repeating the letters makes the links long, as between distant populations.
+test "no consensus of a link's ends and a third point is left that would help" (words: [Word; 11]) {
+  times = each(1, 4)
+  sampled = model.sequences(words).map(word => word.flat_map(base => List.filled(times, base)))
+  distances = infer(sampled)
+  points = distances.points
+  length = model.shortest_length(points)
+  for link in distances.links() {
+    for third in 0..points.size {
+      corners = [Int(link.a), link.b, third]
+      var fewest = 0
+      for position in 0..points[0].size {
+        fewest += Set.of(corners.map(corner => points[corner][position])).size - 1
+      }
+
+      expect fewest + model.shortest_length(points, joined: corners) >= length
+    }
+  }
+}

@@ -25,7 +25,8 @@ pub fn distance(a: [u8], b: [u8]) -> Int {
 
 // Returns the least total length of links that join all the points. If `forced` is given, that pair
 // has to be one of the links. It takes the shortest links first, and skips any that make a loop.
-pub fn shortest_length(points: [List<u8>], forced: (Int, Int)? = none) -> Int {
+// The points in `joined` count as joined to each other already, at no cost.
+pub fn shortest_length(points: [List<u8>], forced: (Int, Int)? = none, joined: [Int] = []) -> Int {
   var pairs = List<(Int, Int)>()
   for a in 0..points.size {
     for b in 0..a { pairs.push((a, b)) }
@@ -34,7 +35,9 @@ pub fn shortest_length(points: [List<u8>], forced: (Int, Int)? = none) -> Int {
   pairs.sort_by(((a, b)) => distance(points[a], points[b]))
   if forced is some(pair) { pairs.insert(0, pair) }
 
-  var islands = List.filled_by(points.size, point => point), length = 0
+  var islands =
+    List.filled_by(points.size, point => if joined.has(point) { joined[0] } else { point })
+  var length = 0
   for (a, b) in pairs {
     (kept, merged) = (islands[a], islands[b])
     if kept == merged { continue }
