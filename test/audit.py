@@ -110,6 +110,7 @@ def check_slices(circle, sites, colors):
         expected = rim if share == 1 else [center] + rim
         assert len(points(each)) == len(expected)
         assert all(abs(a - b) < 0.03 for a, b in zip(points(each), expected)), circle[0].text
+        assert re.findall(r"A(\S+) 0 0 1", each.get("d")) == [f"{radius:.2f},{radius:.2f}"] * 2
         turned += share
 
     # A ring is filled, so it has to go under the slices, and has to show around them.
@@ -210,6 +211,14 @@ def check_places(picture, body):
         for other, (other_center, other_radius) in nodes.items():
             assert other == name or abs(center - other_center) > radius + other_radius + 10
 
+    # Each label is beside its own node. A label's y is its baseline, a little below its middle.
+    labels = with_class(body, "label") + with_class(body, "label faint")
+    assert sorted(label.text.split()[0] for label in labels) == sorted(nodes)
+    for label in labels:
+        center, radius = nodes[label.text.split()[0]]
+        middle = complex(float(label.get("x")), float(label.get("y")) - 4)
+        assert radius < abs(middle - center) < radius + 12 + 3.2 * len(label.text), label.text
+
     for link in with_class(body, "link"):
         title = link[0].text
         ends = title.split(":")[0].split(" to ")
@@ -225,6 +234,24 @@ def check_places(picture, body):
             assert all(abs(middle - other) > 5.9 for other in middles), title
             assert all(gap(at, tip, other_tip) > radius + 1 for at, radius in nodes.values()), title
             middles.append(middle)
+
+
+def check_key(legend, body):
+    """The key explains each symbol, and shows it at the size that it has in the network."""
+    key = legend[-1]
+    symbols = [[shape.get("class") for shape in group] for group in key if len(group)]
+    assert list(zip(symbols, (text.text for text in with_class(key, "meaning")))) == [
+        (["example"], "A variant in one animal. Area shows the count."),
+        (["ring", "example"], "A variant that no captive animal has"),
+        (["diamond"], "An inferred intermediate, seen in no animal"),
+        (["line", "tick"], "One position at which a link's ends differ"),
+    ]
+
+    _, diamond_radius = disc(with_class(key, "diamond")[0])
+    assert 4 < diamond_radius < disc(with_class(key, "example")[0])[1]
+    for group in with_class(body, "inferred"):
+        [_, diamond] = group
+        assert len(points(diamond)) == 4 and abs(disc(diamond)[1] - diamond_radius) < 0.03
 
 
 def check_style(style):
@@ -253,6 +280,7 @@ def audit(fasta):
 
     _, style, _, heading, legend, body = picture
     check_style(style)
+    check_key(legend, body)
     check_places(picture, body)
     sequences = check_circles(picture, samples, known, check_table(legend, samples, known))
     sampled = set(sequences)
