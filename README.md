@@ -44,23 +44,49 @@ The search for intermediates is greedy, so a still shorter network may exist.
 
 ## What's proved
 
-These hold for the shapes that make up the picture, whatever the alignment:
+These hold for every input that's accepted. They cover the runs that finish, and don't say that a
+run will.
+
+**Animals and sites**
+- There are as many animals as headers, and no animal or site is listed twice. Names are compared by
+  Stet's `unicode.name_key`, which ignores case.
 - The positions that are compared are exactly those where every sample has A, C, G or T.
 - Each animal is counted in exactly one circle, under its own site. Two animals share a circle just
   when they agree at all of those positions.
-- A link has as many ticks as there are compared positions at which its ends differ.
 - A circle has a ring just when none of its animals is from a captive site.
+- The table has one row for each site, with the right four counts. Wild sites come first, ranked by
+  their variants that captivity lacks, then by those that only they have, and then by name.
+
+**Links**
+- The links join every node. Two nodes have a link just when some shortest way to join all the nodes
+  uses it, and they never have two.
+- A link runs from the center of one of its nodes to the center of the other. It has as many ticks
+  as there are compared positions at which they differ.
+- The two lengths are the fewest changes that join the nodes, with the intermediates and without.
+
+**Intermediates**
+- Without any one of them, every way to join the other nodes is longer. If there are any, the
+  network is shorter than it would be with none.
 - An intermediate is a diamond, never a circle, and its sequence is no sample's.
+
+"Shortest" is defined in src/joining.stet, over every set of links and with no algorithm.
+
+The proofs start from the samples as they were read, and stop at the table's numbers and the
+picture's list of shapes. They don't cover the text of the SVG or the report, or where a tick is.
 
 ## What's checked on every run
 
-- The search ends only once the network measures longer without each intermediate. It's proved that
-  this check is never skipped. The measuring is only tested, against a slow model.
 - The layout ends only once no nodes touch, no link passes under a node, and every tick has room.
+  That check is tested, and not proved.
 
 ## What's only tested
 
-- The links join everything, and are exactly those that are in some shortest tree.
-- The search finds intermediates, and together they shorten the network.
-- Reading FASTA and options, the table of sites, the report, and writing the shapes as SVG.
-  test/audit.py reads the built program's SVG back, and checks it against the input.
+- Reading each header's names and each sequence's letters, the options, and the refusals.
+- That the search finds intermediates. It's tested to stop only when no consensus of a link's ends
+  and a third node would help. A search that found none would meet the proofs.
+- That each tick lies across its link, apart from the others and clear of every node.
+- Writing the SVG and the report: slices and their colors, labels, the table, the key and the
+  heading. test/audit.py reads the built program's SVG back, and checks it against the input.
+- That `--out` saves all or nothing, and never replaces the input file.
+
+Ticks and labels move away from other links where there's room, but nothing promises that there is.
