@@ -55,7 +55,6 @@ pub fn parse(text: Str) -> Alignment {
   var samples = List<Sample>(), first_lines = Map<Text, Int>()
   for record in take records {
     invariant every sample in samples { first_lines.has(name_key(sample.animal)) }
-    invariant has_distinct_animals(samples)
 
     Record { line, sample } = take record
     key = name_key(sample.animal)

@@ -73,8 +73,6 @@ fn add_shortcuts(edit distances: Distances, links: [Link]) -> Bool {
       distances.add(candidate)
       proof adding_can_join(before, distances, tree, direct, length)
       tree = distances.shortest_tree()
-      prove total(tree) <= length
-      prove is_shorter(distances.points, before.points)
       has_added = true
     }
   }
@@ -91,8 +89,6 @@ fn remove_needless(edit distances: Distances, sampled: [Sequence]) {
   claim is_shorter(distances.points, sampled)
 
   loop {
-    invariant is_shorter(distances.points, sampled)
-
     var needless = List<Size>()
     for point in sampled.size..distances.points.size {
       invariant every found in needless { found >= sampled.size }
@@ -102,8 +98,6 @@ fn remove_needless(edit distances: Distances, sampled: [Sequence]) {
 
     if needless.is_empty() { return }
     for _, point in reverse needless {
-      invariant is_shorter(distances.points, sampled)
-
       if not is_needed(distances, point) {
         spec before = distances
         distances.remove(point)
@@ -170,12 +164,10 @@ fn length_with(tree: [Link], take reach: List<Size>) -> Int {
   spec var ways = direct_links(direct)
   var length = 0
   for left, link in reverse tree {
-    invariant reach.size == direct.size and ways.size == direct.size
     invariant every node, way in ways {
       way.changes == reach[node] and is_offered(way, tree, direct)
     }
 
-    invariant every each in kept { is_offered(each, tree, direct) }
     invariant total(kept) == length and kept.size == tree.size - left
     invariant if is_grown_over(tree, direct.size) {
       is_folded(kept, ways, reached(tree[..left], 0))

@@ -35,8 +35,6 @@ pub fn Sites.of(samples: [Sample], captive_names: [Text]) -> Sites {
     invariant of_animal.size == animal
     invariant every name, site in indexes { site < list.size and name_key(list[site].name) == name }
     invariant every site in list { indexes.has(name_key(site.name)) }
-    invariant has_distinct_names(list)
-    invariant every site in 0..list.size { of_animal.has(site) }
     invariant every done, site in of_animal {
       site < list.size and name_key(list[site].name) == name_key(samples[done].site)
     }

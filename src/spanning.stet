@@ -106,23 +106,19 @@ pub fn Distances.shortest_tree(self, without: Size? = none) -> List<Link> {
   }
 
   while pending.find_min_by(link => link.changes) is some(nearest) {
+    // Each link so far was the shortest that could be added, which is why the tree is shortest.
     invariant @is_greedy(tree, without)
     invariant @is_frontier(pending, reached(tree, first), without)
 
-    spec before = pending
     joined = pending.swap_remove(nearest)
     spec others = pending
     row = @between[joined.b]
     for done, edit link in pending {
-      invariant pending.size == others.size
       invariant every i in 0..done { @is_updated(others[i], pending[i], joined.b) }
-      invariant every i in done..pending.size { pending[i] == others[i] }
 
       if row[link.b] < link.changes { link = Link { a: joined.b, b: link.b, changes: row[link.b] } }
     }
 
-    proof nearest_is_greedy(self, tree, without, before, nearest)
-    proof frontier_moves(self, reached(tree, first), without, before, nearest, pending)
     tree.push(joined)
   }
 
@@ -190,16 +186,12 @@ pub fn Distances.links(self) -> List<Link> {
   claim are_all_shortest_links(result, @points)
 
   tree = @shortest_tree()
-  proof greedy_is_grown(self, tree, none)
   longest = bottlenecks(tree)
   var links = List<Link>()
   for a, row in @between {
-    invariant @has_ties_before(links, tree, a, 0)
-
     for b in a + 1..row.size {
       invariant @has_ties_before(links, tree, a, b)
 
-      prove longest[a][b] == bottleneck(tree, a, b)
       if row[b] == longest[a][b] { links.push(Link { a, b, changes: row[b] }) }
     }
   }

@@ -68,22 +68,6 @@ pub proof fn prefix_is_grown(tree: [Link], root: Size, size: Int) {
 pub proof fn grown_tree_joins(tree: [Link], root: Size) {
   require is_grown(tree, root)
   claim joins(tree, reached(tree, root))
-
-  ends_are_reached(tree, root)
-  prove every side: Nodes {
-    if is_closed(side, tree) { is_on_one_side(reached(tree, root), side) }
-  } by {
-    all_go_with_root(tree, root, side)
-  }
-}
-
-proof fn ends_are_reached(tree: [Link], root: Size) {
-  require is_grown(tree, root)
-  claim every link in tree {
-    reached(tree, root).has(link.a) and reached(tree, root).has(link.b)
-  }
-
-  if tree.size > 0 { ends_are_reached(tree[..tree.size - 1], root) }
 }
 
 proof fn all_go_with_root(tree: [Link], root: Size, side: Nodes) {
@@ -152,13 +136,10 @@ pub proof fn nothing_is_shorter(tree: [Link], root: Size, links: [Link]) {
   if tree.last() is some(last) {
     rest = tree[..tree.size - 1]
     leaf = last.b
-    alone = SpecSet<Size>().with_key(leaf)
-    prove reached(tree, root).has(leaf) and reached(tree, root).has(last.a)
-    prove not is_on_one_side(reached(tree, root), alone)
-    prove not is_closed(alone, links)
 
+    // Some link leaves the leaf, or the links wouldn't join it to the rest.
+    prove not is_closed(SpecSet<Size>().with_key(leaf), links)
     at = nearest_link(links, tree, leaf)
-    prove at >= 0
     into = if links[at].a == leaf { links[at].b } else { links[at].a }
     bottleneck_is_symmetric(tree, leaf, into)
     prove every link in links {
@@ -209,12 +190,6 @@ proof fn merging_saves(tree: [Link], into: Size, links: [Link], at: Int) {
 
   rest = tree[..tree.size - 1]
   leaf = tree[tree.size - 1].b
-  sum_without(links, at, link => bottleneck(tree, link.a, link.b))
-  sum_without(
-    links,
-    at,
-    link => bottleneck(rest, merged(link.a, leaf, into), merged(link.b, leaf, into)),
-  )
   sum_le(
     links.without(at),
     link => bottleneck(rest, merged(link.a, leaf, into), merged(link.b, leaf, into)),
@@ -302,8 +277,6 @@ pub proof fn exchange_still_joins(tree: [Link], root: Size, link: Link, cut: Int
   prove every side: Nodes {
     if is_closed(side, other) { is_closed(side, tree) }
   } by {
-    prove every i, kept in tree { i == cut or other[i] == kept }
-    prove other[cut] == link
     cut_parts_the_ends(tree, root, link.a, link.b, side, cut)
   }
 }

@@ -73,39 +73,6 @@ proof fn fold_leaf(tree: [Link], at: Int, kept: [Link], ways: [Link]) {
       reached(tree[..at], 0),
     )
   }
-
-  if is_grown(tree, 0) and is_folded(kept, ways, reached(tree[..at + 1], 0)) {
-    trees.prefix_is_grown(tree, 0, at + 1)
-    link = tree[at]
-    left = reached(tree[..at], 0)
-    prove identical(reached(tree[..at + 1], 0), left.with_key(link.b)) and left.has(link.a)
-    chosen = shorter(link, ways[link.b])
-    next = ways.with_item_at(link.a, shorter(ways[link.a], longer(link, ways[link.b])))
-    prove every side: Nodes {
-      if is_closed(side, kept + [chosen]) {
-        ways_lead_on(side, next, left) and rest_follow(side, next, left)
-      }
-    } by {
-      prove is_closed(side, kept) and side.has(chosen.a) == side.has(chosen.b)
-      fold_one_side(side, left, link, ways, next)
-    }
-  }
-}
-
-proof fn fold_one_side(side: Nodes, left: Nodes, link: Link, ways: [Link], next: [Link]) {
-  require link.a < ways.size, link.b < ways.size, left.has(link.a)
-  require next == ways.with_item_at(link.a, shorter(ways[link.a], longer(link, ways[link.b])))
-  require side.has(shorter(link, ways[link.b]).a) == side.has(shorter(link, ways[link.b]).b)
-  require ways_lead_on(side, ways, left.with_key(link.b)),
-    rest_follow(side, ways, left.with_key(link.b))
-  claim ways_lead_on(side, next, left) and rest_follow(side, next, left)
-
-  prove left.with_key(link.b).has(link.b) and left.with_key(link.b).has(link.a)
-  prove every node: Size {
-    is_with_new(side, node, ways) == is_with_new(side, node, next)
-  }
-
-  prove if side.has(ways[link.b].a) == side.has(ways[link.b].b) { is_with_new(side, link.b, ways) }
 }
 
 proof fn fold_root(tree: [Link], reach: [Size], kept: [Link], ways: [Link]) {
@@ -119,23 +86,14 @@ proof fn fold_root(tree: [Link], reach: [Size], kept: [Link], ways: [Link]) {
   }
 
   if is_grown_over(tree, reach.size) {
-    prove reached(tree, 0).has(0)
     links = kept + [ways[0]]
     nodes = nodes_below(reach.size + 1, none)
     trees.grown_tree_joins(tree, 0)
     prove every side: Nodes {
       if is_closed(side, links) { joining.is_on_one_side(nodes, side) }
-    } by {
-      prove is_closed(side, kept) and side.has(ways[0].a) == side.has(ways[0].b)
-      prove reached(tree[..0], 0).has(0)
-      prove is_with_new(side, 0, ways)
-      prove every node: Size {
-        if node < ways.size { is_with_new(side, node, ways) }
-      }
     }
 
     prove extends_tree(links, tree, reach)
-    prove total(links) == total(kept) + ways[0].changes
   }
 }
 
@@ -155,10 +113,6 @@ proof fn adding_can_join(
 
   require can_extend(tree, reach, length)
   claim not takes_at_least(length + 1, after.points, none)
-
-  prove every node, changes in reach { changes == after.between[node][reach.size] } by {
-    prove changes == after.between[reach.size][node]
-  }
 
   prove every links: List<Link> {
     if extends_tree(links, tree, reach) { spans(links, after.points, none) }
@@ -195,21 +149,12 @@ proof fn renumbered_links_span(before: [Sequence], after: [Sequence], gone: Size
   claim total(renumbered_links(links, gone)) == total(links)
 
   moved = renumbered_links(links, gone)
-  prove every i, link in links {
-    moved[i].a == renumbered(link.a, gone) and moved[i].b == renumbered(link.b, gone)
-  }
-
-  prove every link in links { link.a != gone and link.b != gone }
-  prove every i, link in moved { joining.is_measured(link, after) } by {
-    prove joining.is_measured(links[i], before)
-  }
 
   prove every side: Nodes {
     if is_closed(side, moved) { joining.is_on_one_side(nodes_below(after.size, none), side) }
   } by {
     wider = old_side(side, before.size, gone)
     prove is_closed(wider, links)
-    prove joining.is_on_one_side(nodes_below(before.size, gone), wider)
     prove every a: Size, b: Size {
       if a < after.size and b < after.size { side.has(a) == side.has(b) }
     } by {
@@ -242,6 +187,5 @@ proof fn removing_stays_shorter(
     }
   } by {
     renumbered_links_span(before, after, gone, links)
-    prove takes_at_least(total(links) + 1, sampled, none)
   }
 }

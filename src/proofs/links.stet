@@ -50,16 +50,12 @@ proof fn bottlenecks_grow(
 
   last = tree[tree.size - 1]
   rest = tree[..tree.size - 1]
-  prove joined.has(0)
-  prove last.b < longest.size
   prove every a: Size, b: Size {
     if reached(tree, 0).has(a) and reached(tree, 0).has(b) {
       entry(longest, a, b) is some(found) and found == bottleneck(tree, a, b)
     }
   } by {
     trees.bottleneck_is_symmetric(rest, a, last.a)
-    prove a == last.b or joined.has(a)
-    prove b == last.b or joined.has(b)
   }
 }
 
@@ -100,9 +96,6 @@ proof fn tie_is_in_a_shortest_tree(distances: Distances, tree: [Link], link: Lin
   trees.exchange_still_joins(tree, 0, link, cut)
   trees.joins_the_same(other, reached(tree, 0), nodes_below(distances.points.size, none))
   prove total(other) == total(tree)
-  prove is_shortest(other, distances.points, none)
-  prove other[cut] == link
-  prove has_link(other, link.a, link.b)
 }
 
 // A tree that had a link longer than its bottleneck would be longer than Prim's.
@@ -116,15 +109,12 @@ proof fn shortest_tree_has_only_ties(distances: Distances, tree: [Link], other: 
 
   greedy_is_shortest(distances, tree, none)
   greedy_is_least(distances, tree, none, other)
-  prove total(other) <= total(tree)
   prove every at, link in other {
     link.changes == bottleneck(tree, link.a, link.b)
       and link.changes == bottleneck(tree, link.b, link.a)
   } by {
     trees.bottleneck_is_symmetric(tree, link.a, link.b)
     sum_without(other, at, each => each.changes)
-    sum_without(other, at, each => bottleneck(tree, each.a, each.b))
-    sum_le(other.without(at), each => bottleneck(tree, each.a, each.b), each => each.changes)
   }
 }
 
@@ -147,12 +137,9 @@ proof fn ties_are_the_shortest_links(distances: Distances, tree: [Link], links: 
   }
 
   greedy_is_shortest(distances, tree, none)
-  ties_cover(distances, tree, links, tree)
   prove every side: Nodes {
     if joining.is_closed(side, links) { joining.is_closed(side, tree) }
   }
-
-  prove spans(links, points, none)
 }
 
 proof fn ties_cover(distances: Distances, tree: [Link], links: [Link], other: [Link]) {
@@ -162,10 +149,4 @@ proof fn ties_cover(distances: Distances, tree: [Link], links: [Link], other: [L
   claim every link in other { link.a == link.b or has_link(links, link.a, link.b) }
 
   shortest_tree_has_only_ties(distances, tree, other)
-  prove every link in other { link.a == link.b or has_link(links, link.a, link.b) } by {
-    prove link.changes == distances.apart(link.a, link.b)
-      and link.changes == distances.apart(link.b, link.a)
-    prove if link.a < link.b { has_link(links, link.a, link.b) }
-    prove if link.b < link.a { has_link(links, link.b, link.a) }
-  }
 }

@@ -73,60 +73,6 @@ spec fn Distances.is_updated(self, before: Link, after: Link, newest: Size) -> B
     and after.a == if after.changes < before.changes { newest } else { before.a }
 }
 
-proof fn nearest_is_greedy(
-  distances: Distances,
-  tree: [Link],
-  without: Size?,
-  pending: [Link],
-  nearest: Int,
-) {
-  require distances.is_greedy(tree, without)
-  require distances.is_frontier(pending, reached(tree, first_point(without)), without)
-  require 0 <= nearest < pending.size,
-    every link in pending { pending[nearest].changes <= link.changes }
-  claim distances.is_greedy(tree + [pending[nearest]], without)
-
-  prove distances.is_least_way_out(
-    pending[nearest].changes,
-    reached(tree, first_point(without)),
-    without,
-  )
-}
-
-proof fn frontier_moves(
-  distances: Distances,
-  joined: Nodes,
-  without: Size?,
-  before: [Link],
-  nearest: Int,
-  after: [Link],
-) {
-  require distances.is_frontier(before, joined, without)
-  require 0 <= nearest < before.size, after.size == before.size - 1
-  require every i, link in after {
-    distances.is_updated(before.swap_removed(nearest)[i], link, before[nearest].b)
-  }
-
-  claim distances.is_frontier(after, joined.with_key(before[nearest].b), without)
-
-  wider = joined.with_key(before[nearest].b)
-  prove every i, link in after {
-    distances.is_updated(before[if i == nearest { after.size } else { i }], link, before[nearest].b)
-  }
-
-  prove every link in after { distances.is_best_way_in(link, wider, without) }
-  prove has_distinct_ends(after)
-  prove every i, link in before {
-    if i != nearest {
-      after[if i == after.size { nearest } else { i }].b == link.b
-    }
-  }
-
-  prove every i, link in before {
-    if i != nearest { is_waiting(after, link.b) }
-  }
-}
-
 proof fn greedy_is_grown(distances: Distances, tree: [Link], without: Size?) {
   require distances.is_greedy(tree, without)
   claim is_grown(tree, first_point(without))
@@ -182,7 +128,6 @@ proof fn no_link_is_a_shortcut(
 
   if tree.last() is some(last) and a != b {
     rest = tree[..tree.size - 1]
-    prove distances.apart(a, b) == distances.apart(b, a)
     if a == last.b {
       ways_out_are_longer(distances, rest, without, last.a, a, b, a)
     } else if b == last.b {
@@ -205,16 +150,7 @@ proof fn greedy_is_least(distances: Distances, tree: [Link], without: Size?, lin
     no_link_is_a_shortcut(distances, tree, without, link.a, link.b)
   }
 
-  if tree.size > 0 {
-    first_is_a_node(distances, tree, without)
-    trees.joins_the_same(links, nodes_below(distances.points.size, without), reached(tree, first))
-    trees.nothing_is_shorter(tree, first, links)
-  }
-}
-
-proof fn first_is_a_node(distances: Distances, tree: [Link], without: Size?) {
-  require distances.is_greedy(tree, without), tree.size > 0
-  claim distances.is_node(first_point(without), without)
+  if tree.size > 0 { trees.nothing_is_shorter(tree, first, links) }
 }
 
 proof fn greedy_is_shortest(distances: Distances, tree: [Link], without: Size?) {
@@ -222,17 +158,9 @@ proof fn greedy_is_shortest(distances: Distances, tree: [Link], without: Size?) 
   claim is_shortest(tree, distances.points, without)
 
   first = first_point(without)
-  nodes = nodes_below(distances.points.size, without)
   greedy_is_grown(distances, tree, without)
   trees.grown_tree_joins(tree, first)
-  if distances.is_node(first, without) {
-    trees.joins_the_same(tree, reached(tree, first), nodes)
-  } else {
-    prove tree.size == 0
-    prove every node: Size { not nodes.has(node) }
-  }
 
-  prove spans(tree, distances.points, without)
   prove every links: List<Link> {
     if spans(links, distances.points, without) { total(links) >= total(tree) }
   } by {

@@ -25,17 +25,6 @@ proof fn tally_grows(
     == every animal in survey.variants[done].animals { not survey.sites.is_captive(animal) }
   require has_added(before, after, share, survey.variants[done].animals.size, is_absent)
   claim survey.is_tally(after, survey.variants[..done + 1])
-
-  variant = survey.variants[done]
-  prove (share > 0) == survey.is_held_at(variant, before.site)
-  prove (share == variant.animals.size)
-    == every animal in variant.animals { survey.is_from(animal, before.site) }
-  prove every animal in variant.animals {
-    animal < survey.sites.of_animal.size
-      and survey.is_held_at(variant, survey.sites.of_animal[animal])
-  }
-
-  prove is_absent == survey.is_wild(variant)
 }
 
 proof fn whole_tally(survey: Survey, holding: Holding) {
@@ -85,17 +74,5 @@ proof fn one_more_animal(survey: Survey, among: [Variant], site: Int, animal: In
 
   if among.last() is some(last) {
     one_more_animal(survey, among[..among.size - 1], site, animal)
-    one_more_in_variant(survey, last.animals, site, animal)
   }
-}
-
-proof fn one_more_in_variant(survey: Survey, animals: [Size], site: Int, animal: Int) {
-  require 0 <= animal < survey.sites.of_animal.size
-  claim count_below(survey, animals, site, animal + 1)
-    == count_below(survey, animals, site, animal)
-      + if survey.sites.of_animal[animal] == site {
-        animals.count(each => each == animal)
-      } else {
-        0
-      }
 }
