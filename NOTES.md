@@ -13,11 +13,12 @@
 1. Each animal is counted in exactly one circle, in its own site's slice. Two animals share a circle
    just when they agree at every position that's known in every sample.
 2. A link has one tick for each position at which its ends differ. A position that's unknown in any
-   sample is never counted.
+   sample is never counted. The link runs between its own two nodes, and no node hides a tick.
 3. A circle has a ring just when no captive animal carries its variant.
 4. Everything is joined, and a link is drawn just when it's part of some shortest tree, so no
    equally short alternative is lost.
-5. An inferred intermediate is kept only if the network would be longer without it.
+5. An inferred intermediate is kept only if the network would be longer without it. If there are
+   any, the network is shorter than it would be with none.
 6. An inferred intermediate never looks like a sample: it has no sample's sequence, holds no
    animals, and is never drawn as a circle or given a ring.
 
