@@ -81,6 +81,13 @@ test "the input is never overwritten" with scenarios {
   })
 }
 
+test "an input that's piped in isn't overwritten" with scenarios {
+  with_tool(() => {
+    expect run_command("-o herd.fasta", input: herd).exit_code == 3
+    expect scenarios.read_file("herd.fasta") == herd
+  })
+}
+
 test "damaged input is drawn or refused, and never crashes" (position: u8, new_byte: u8?)
     with scenarios {
   var input = copy herd.bytes
