@@ -88,6 +88,45 @@ test "an input that's piped in isn't overwritten" with scenarios {
   })
 }
 
+type Padding = byte_order_mark | line_feed | windows_line_end | space | tab | no_break_space
+
+table spelling(padding: Padding) -> Str {
+  :byte_order_mark  => "\u{feff}"
+  :line_feed        => "\n"
+  :windows_line_end => "\r\n"
+  :space            => " "
+  :tab              => "\t"
+  :no_break_space   => "\u{a0}\n"
+}
+
+test "--out never replaces a file that the program could read" (start: List<Padding>)
+    with scenarios {
+  kept = start.map(padding => spelling(padding)).join("") + herd
+  with_tool(() => {
+    scenarios.write_file("kept.fasta", kept)
+    if run_command("kept.fasta --report").exit_code != 0 { return }
+
+    // The input may be that file, more than it, a part of it or another.
+    for input in [kept, "{kept}\n>w1|West\nAACCGGTA", ">z1|Captive\nAACCGGTT"] {
+      expect run_command("-o kept.fasta", input: input).exit_code == 3
+    }
+
+    expect run_command("{each("kept.fasta", "herd.fasta")} -o kept.fasta").exit_code == 3
+    expect scenarios.read_file("kept.fasta") == kept
+  })
+}
+
+test "--out replaces an earlier result, or any other file" with scenarios {
+  with_tool(() => {
+    picture = run_command("herd.fasta").stdout
+    for earlier in [concat([picture]), concat([herd_report]), [], concat(["\n\n"]), [0x89, '>']] {
+      scenarios.write_file("result", earlier)
+      expect run_command("herd.fasta -o result") == CommandResult {}
+      expect scenarios.read_file("result") == picture
+    }
+  })
+}
+
 test "damaged input is drawn or refused, and never crashes" (position: u8, new_byte: u8?)
     with scenarios {
   var input = copy herd.bytes
