@@ -40,5 +40,6 @@
   alignment counting from 1, and the base at the other end.
 - The same input always gives the same picture. It grows to fit every tick, and a link's length is
   only a rough guide to its changes.
-- `--out` replaces a file all at once, and refuses to replace the input file, whether that's named
-  or redirected with `<`. Input from a pipe has no file to protect.
+- `--out` replaces a file all at once, and refuses to replace one that begins with a `>` header.
+  That protects the input even when it's piped in, unless its file is in another format, as a
+  compressed one is.

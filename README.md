@@ -87,6 +87,6 @@ picture's list of shapes. They don't cover the text of the SVG or the report, or
 - That each tick lies across its link, apart from the others and clear of every node.
 - Writing the SVG and the report: slices and their colors, labels, the table, the key and the
   heading. test/audit.py reads the built program's SVG back, and checks it against the input.
-- That `--out` saves all or nothing, and never replaces the input file.
+- That `--out` saves all or nothing, and never replaces a FASTA file.
 
 Ticks and labels move away from other links where there's room, but nothing promises that there is.

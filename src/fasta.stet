@@ -70,7 +70,7 @@ pub fn parse(text: Str) -> Alignment {
 
 fn lines_of(text: Str) -> List<Str> { text.trim_prefix("\u{feff}").lines() }
 
-spec fn is_header(line: Str) -> Bool { line.trim().starts_with(">") }
+pub fn is_header(line: Str) -> Bool { line.trim().starts_with(">") }
 
 fn read_records(text: Str) -> List<Record> {
   claim if succeeds { result.size == lines_of(text).count(is_header) }

@@ -24,35 +24,43 @@ Options is cli.Cli {
 // The ways that a run can fail. Each holds the message for the user.
 type Failure = bad_data(Text) | read_failed(Text) | write_failed(Text)
 
-// `file` identifies the file that was read, if it was one, even when it came as standard input.
-data Input { bytes: List<u8>, file: io.Stat? }
-
-fn read_input(path: Path?) -> Input {
-  if path is some(named) {
-    return Input { bytes: io.reader(named).read_all(), file: io.stat(named) }
-  }
-
-  redirected = io.open_stdin() else return Input { bytes: io.read_stdin(), file: none }
-  Input { bytes: redirected.reader().read_all(), file: redirected.stat() }
-}
-
 fn read_alignment(bytes: [u8]) -> fasta.Alignment {
   text = bytes.utf8() else fail Failure.bad_data("the input isn't UTF-8 text")
   fasta.parse(text) catch e { fail Failure.bad_data(e.message()) }
 }
 
-fn refuse_to_overwrite(input: io.Stat, out: Path) {
-  existing = io.stat(out) catch e { fail Failure.write_failed("couldn't write the output: {e}") }
-  if existing is some(file) and file.is_same_file(input) {
-    fail Failure.write_failed("the output would overwrite the input")
+fn holds_sequences(path: Path) -> Bool {
+  existing = io.stat(path) else return false
+  if existing.kind is not :file { return false }
+
+  var lines = io.reader(path)
+  while lines.read_line() is some(bytes) {
+    line = bytes.utf8_lossy()
+    if not line.is_blank() { return fasta.is_header(line) }
+  }
+
+  false
+}
+
+// This goes by what the file holds, since nothing says which files a pipe was fed from.
+fn refuse_to_overwrite(out: Path) {
+  is_data = holds_sequences(out) catch e {
+    fail Failure.write_failed("couldn't write the output: {e}")
+  }
+
+  if is_data {
+    fail Failure.write_failed("the output would overwrite a file of sequences")
   }
 }
 
 fn run(options: Options) {
-  input = read_input(options.file?.path()) catch e { fail Failure.read_failed("{e}") }
-  alignment = read_alignment(input.bytes)
+  input = io.reader_or_stdin(options.file?.path()).read_all() catch e {
+    fail Failure.read_failed("{e}")
+  }
+
+  alignment = read_alignment(input)
   out = options.out?.path()
-  if input.file is some(from) and out is some(to) { refuse_to_overwrite(from, to) }
+  if out is some(path) { refuse_to_overwrite(path) }
 
   captive: List<Text> = if options.captive.is_empty() { ["captive"] } else { options.captive }
   surveyed = Survey.of(alignment, captive) catch e { fail Failure.bad_data(e.message()) }

@@ -76,7 +76,7 @@ test "--out leaves the old file or the new one, whatever fails" with scenarios {
 test "the input is never overwritten" with scenarios {
   with_tool(() => {
     expect run_command("herd.fasta -o ./herd.fasta")
-      == refusal(3, "the output would overwrite the input")
+      == refusal(3, "the output would overwrite a file of sequences")
     expect scenarios.read_file("herd.fasta") == herd
   })
 }

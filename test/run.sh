@@ -14,7 +14,7 @@ ln -s in.fasta link.svg
 code=0
 "$PROGRAM" in.fasta -o link.svg 2> err || code=$?
 [ "$code" = 3 ]
-grep -q 'would overwrite the input' err
+grep -q 'would overwrite a file of sequences' err
 grep -q ACGT in.fasta
 
 # So is the file that standard input is redirected from.
@@ -22,9 +22,20 @@ for out in in.fasta link.svg; do
   code=0
   "$PROGRAM" -o "$out" < in.fasta 2> err || code=$?
   [ "$code" = 3 ]
-  grep -q 'would overwrite the input' err
+  grep -q 'would overwrite a file of sequences' err
   grep -q ACGT in.fasta
 done
+
+# And one that's piped in.
+code=0
+cat in.fasta | "$PROGRAM" -o in.fasta 2> err || code=$?
+[ "$code" = 3 ]
+grep -q ACGT in.fasta
+
+# A stream isn't read to see what it holds.
+"$PROGRAM" in.fasta -o /dev/stdout | cmp - saved.svg
+"$PROGRAM" in.fasta -o /dev/stdout > stream.svg
+cmp stream.svg saved.svg
 
 # Any other file is replaced, whether the input is redirected or piped.
 echo old > other.svg
