@@ -1,3 +1,4 @@
+import unicode
 import ./fasta
 import ./herds { Animal }
 
@@ -90,4 +91,36 @@ test "a no-break space doesn't make a captive animal wild" {
   survey = Survey.of(fasta.parse(">a|City Zoo\nA\n>b|City\u{a0}Zoo\nC"), ["City Zoo"])
   expect survey.sites.list.size == 1
   expect not survey.variants.any(variant => survey.is_absent_from_captivity(variant))
+}
+
+// These all show as one space in a picture, and as nothing.
+const spaces = [" ", "  ", "\t", "\u{a0}", "\u{202f}", " \u{200b} "]
+const unseen = ["", "\u{ad}", "\u{200b}", "\u{200e}", "\u{2060}", "\u{feff}"]
+
+type Choice = Int where 0 <= it <= 5
+data Spelling { space: Choice, before: Choice, inside: Choice, after: Choice, is_upper: Bool }
+
+fn Spelling.of(self, first: Str, last: Str) -> Text {
+  name = "{unseen[@before]}{first}{spaces[@space]}{last}{unseen[@inside]}\u{301}{unseen[@after]}"
+  if @is_upper { unicode.upper(name) } else { name }
+}
+
+test "names that read the same are one site, and others aren't" (a: Spelling, b: Spelling) {
+  survey = Survey.of(
+    fasta.parse(">1|Zoo René\nA\n>2|{a.of("Zoo", "Rene")}\nC\n>3|ZooRené\nG\n>4|Zoo Rene\nT"),
+    [b.of("Zoo", "Rene")],
+  )
+  expect survey.sites.of_animal == [0, 0, 1, 2]
+  expect survey.sites.list.map(site => site.is_captive) == [true, false, false]
+}
+
+test "names that read the same are one animal" (a: Spelling, b: Spelling) {
+  expect fasta.parse(
+    ">{a.of("Old", "Zoe")}|x\nA\n>{b.of("Old", "Zoe")}|y\nA"
+  ) fails :repeated_animal(3, 1)
+}
+
+test "a name that can't be seen is no name" (choice: Choice) {
+  name = unseen[choice]
+  expect fasta.parse(each(">a|{name}\nA", ">{name}|x\nA")) fails :bad_header(1)
 }
