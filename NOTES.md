@@ -23,7 +23,8 @@
    animals, and is never drawn as a circle or given a ring.
 
 ## Other rules that a user would notice
-- Names of sites and of animals are matched whatever their case. A site is shown as first spelled.
+- Names of sites and of animals are matched whatever their case, the kind or number of spaces
+  between their words, and any invisible characters. A site is shown as first spelled.
 - A header's site follows its last `|`, so an animal's name may have bars in it.
 - An animal's name may appear only once, even at two sites, so that it's never counted twice.
 - A captive site that has no samples is refused, including the default one. Otherwise a misspelling

@@ -48,8 +48,7 @@ These hold for every input that's accepted. They cover the runs that finish, and
 run will.
 
 **Animals and sites**
-- There are as many animals as headers, and no animal or site is listed twice. Names are compared by
-  Stet's `unicode.name_key`, which ignores case.
+- There are as many animals as headers, and no animal or site is listed twice.
 - The positions that are compared are exactly those where every sample has A, C, G or T.
 - Each animal is counted in exactly one circle, under its own site. Two animals share a circle just
   when they agree at all of those positions.
@@ -82,6 +81,7 @@ picture's list of shapes. They don't cover the text of the SVG or the report, or
 ## What's only tested
 
 - Reading each header's names and each sequence's letters, the options, and the refusals.
+- Which names count as the same: those that differ only in case, spacing or invisible characters.
 - That the search finds intermediates. It's tested to stop only when no consensus of a link's ends
   and a third node would help. A search that found none would meet the proofs.
 - That each tick lies across its link, apart from the others and clear of every node.

@@ -1,5 +1,6 @@
 // Reads aligned DNA sequences from FASTA text, in which each header is `>ANIMAL|SITE`.
-import unicode { name_key }
+import unicode
+import ./names
 
 // `letters` are in upper case, and may include those that stand for an unknown base.
 pub data Sample { animal: Text, site: Text, letters: List<u8> }
@@ -12,7 +13,7 @@ pub type Alignment { pub readonly samples: List<Sample>, pub readonly width: Siz
 // No animal is listed twice, even in another case or at another site.
 spec fn has_distinct_animals(samples: [Sample]) -> Bool {
   every a in 0..samples.size {
-    every b in 0..a { name_key(samples[a].animal) != name_key(samples[b].animal) }
+    every b in 0..a { names.key(samples[a].animal) != names.key(samples[b].animal) }
   }
 }
 
@@ -54,10 +55,10 @@ pub fn parse(text: Str) -> Alignment {
 
   var samples = List<Sample>(), first_lines = Map<Text, Int>()
   for record in take records {
-    invariant every sample in samples { first_lines.has(name_key(sample.animal)) }
+    invariant every sample in samples { first_lines.has(names.key(sample.animal)) }
 
     Record { line, sample } = take record
-    key = name_key(sample.animal)
+    key = names.key(sample.animal)
     if first_lines.get(key) is some(first_line) { fail Error.repeated_animal(line, first_line) }
     first_lines[key] = line
     if sample.letters.is_empty() { fail Error.no_sequence(line) }
@@ -98,7 +99,7 @@ fn read_header(header: Str) -> Sample? {
   (before, after) = header.cut_last('|')
   animal = unicode.trim(before)
   site = unicode.trim(try after)
-  if animal.is_empty() or site.is_empty() { return none }
+  if names.key(animal).is_empty() or names.key(site).is_empty() { return none }
   Sample { animal, site, letters: [] }
 }
 

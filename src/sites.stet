@@ -1,6 +1,6 @@
 // Finds the sites that the samples come from, and marks the captive ones.
-import unicode { name_key }
 import ./fasta { Sample }
+import ./names
 
 // `name` is spelled as in the site's first sample.
 pub data Site { name: Text, is_captive: Bool }
@@ -14,32 +14,35 @@ pub type Sites { pub readonly list: List<Site>, pub readonly of_animal: List<Siz
 // No site is listed twice, which would split its animals between two rows and two slices.
 spec fn has_distinct_names(sites: [Site]) -> Bool {
   every a in 0..sites.size {
-    every b in 0..a { name_key(sites[a].name) != name_key(sites[b].name) }
+    every b in 0..a { names.key(sites[a].name) != names.key(sites[b].name) }
   }
 }
 
-// Names are matched whatever their case, or an animal at "zoo" would count as wild beside "Zoo".
+// Names are matched by their keys, or an animal at "zoo" would count as wild beside "Zoo".
 pub fn Sites.of(samples: [Sample], captive_names: [Text]) -> Sites {
   claim result.of_animal.size == samples.size
   claim every animal, sample in samples {
-    name_key(result.list[result.of_animal[animal]].name) == name_key(sample.site)
+    names.key(result.list[result.of_animal[animal]].name) == names.key(sample.site)
   }
 
   claim every site in result.list {
-    site.is_captive == any name in captive_names { name_key(name) == name_key(site.name) }
+    site.is_captive == any name in captive_names { names.key(name) == names.key(site.name) }
   }
 
-  captive_keys = captive_names.map(name => name_key(name))
+  captive_keys = captive_names.map(name => names.key(name))
   var list = List<Site>(), of_animal = List<Size>(), indexes = Map<Text, Size>()
   for animal, sample in samples {
     invariant of_animal.size == animal
-    invariant every name, site in indexes { site < list.size and name_key(list[site].name) == name }
-    invariant every site in list { indexes.has(name_key(site.name)) }
-    invariant every done, site in of_animal {
-      site < list.size and name_key(list[site].name) == name_key(samples[done].site)
+    invariant every name, site in indexes {
+      site < list.size and names.key(list[site].name) == name
     }
 
-    key = name_key(sample.site)
+    invariant every site in list { indexes.has(names.key(site.name)) }
+    invariant every done, site in of_animal {
+      site < list.size and names.key(list[site].name) == names.key(samples[done].site)
+    }
+
+    key = names.key(sample.site)
     if not indexes.has(key) {
       indexes[key] = list.size
       list.push(Site { name: sample.site, is_captive: captive_keys.has(key) })
@@ -52,7 +55,7 @@ pub fn Sites.of(samples: [Sample], captive_names: [Text]) -> Sites {
 }
 
 pub fn Sites.has(self, name: Str) -> Bool {
-  @list.any(site => name_key(site.name) == name_key(name))
+  @list.any(site => names.key(site.name) == names.key(name))
 }
 
 pub fn Sites.is_captive(self, animal: Size) -> Bool { @list[@of_animal[animal]].is_captive }
