@@ -87,6 +87,9 @@ test "a position that's left out is reported just when two animals differ there"
 
 expect survey_of(">a|x\nAN\n>b|x\nA-\n>c|x\nAC\n>d|x\nAC\n>e|x\nAG").hidden_differences() == 1
 
+// Y is C or T, so it can't be an A.
+expect survey_of(">a|x\nAA\n>b|x\nAY").hidden_differences() == 1
+
 test "a no-break space doesn't make a captive animal wild" {
   survey = Survey.of(fasta.parse(">a|City Zoo\nA\n>b|City\u{a0}Zoo\nC"), ["City Zoo"])
   expect survey.sites.list.size == 1
