@@ -90,6 +90,28 @@ expect survey_of(">a|x\nAN\n>b|x\nA-\n>c|x\nAC\n>d|x\nAC\n>e|x\nAG").hidden_diff
 // Y is C or T, so it can't be an A.
 expect survey_of(">a|x\nAA\n>b|x\nAY").hidden_differences() == 1
 
+// A set of bases, in which the bits 1, 2, 4 and 8 stand for A, C, G and T.
+type Bases = Int where 1 <= it <= 15
+
+fn code_for(bases: Bases) -> Char { Char("ACMGRSVTWYHKDBN"[bases - 1]) }
+
+test "a difference is reported just when no reading of the codes makes the animals match" {
+  for a in 1..=15 {
+    for b in 1..=15 {
+      for c in 1..=15 {
+        letters = [code_for(a), code_for(b), code_for(c)]
+        is_left_out = letters.any(letter => letter is not 'A' | 'C' | 'G' | 'T')
+        survey = survey_of(">a|x\nA{letters[0]}\n>b|x\nA{letters[1]}\n>c|x\nA{letters[2]}")
+        expect survey.hidden_differences() == Int(is_left_out and (a & b & c) == 0)
+      }
+    }
+  }
+}
+
+test "a gap or a ? could be any base" (bases: Bases) {
+  expect survey_of(">a|x\nA{each("-", "?")}\n>b|x\nA{code_for(bases)}").hidden_differences() == 0
+}
+
 test "a no-break space doesn't make a captive animal wild" {
   survey = Survey.of(fasta.parse(">a|City Zoo\nA\n>b|City\u{a0}Zoo\nC"), ["City Zoo"])
   expect survey.sites.list.size == 1
