@@ -31,6 +31,8 @@
   would put rings on variants that captivity holds.
 - Input with no position known in every sample is refused, since it would seem that nothing is
   missing from captivity.
+- Animals are said to differ at a position that's left out when no one base fits them all. So `A`
+  differs from `Y` (C or T), but not from `R` (A or G), `N` or a gap.
 - Sequences may be wrapped, spaced or in lower case. Other characters, such as `U` and `.`, are
   refused.
 - The table of sites lists the wild ones first: by their variants that captivity lacks, then by

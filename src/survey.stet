@@ -171,14 +171,14 @@ spec fn Survey.outranks(self, a: Holding, b: Holding) -> Bool {
   site_a.name < site_b.name
 }
 
-// Counts the positions that were left out although two animals have different bases there. Variety
+// Counts the positions that were left out although no one base fits every animal there. Variety
 // at those is missing from the network, so the user should hear of them.
 pub fn Survey.hidden_differences(self) -> Int {
   var count = 0
   for position in 0..@alignment.width {
     letters = @alignment.samples.map(sample => sample.letters[position])
-    bases = letters.filter(variants.is_base)
-    if bases.size < letters.size and bases.any(base => base != bases[0]) { count += 1 }
+    could_match = "ACGT".bytes.any(base => letters.all(letter => variants.could_be(letter, base)))
+    if not could_match and not letters.all(variants.is_base) { count += 1 }
   }
 
   count

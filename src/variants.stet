@@ -9,6 +9,16 @@ pub data Variant { sequence: Sequence, animals: List<Size> }
 
 pub fn is_base(letter: u8) -> Bool { letter is 'A' | 'C' | 'G' | 'T' }
 
+// Whether `letter`, which may be an IUPAC code or a mark for missing data, can stand for `base`.
+pub table could_be(letter: u8, base: u8) -> Bool {
+  'N' or '-' or '?' | _                               => true
+  'A' or 'R' or 'W' or 'M' or 'D' or 'H' or 'V' | 'A' => true
+  'C' or 'Y' or 'S' or 'M' or 'B' or 'H' or 'V' | 'C' => true
+  'G' or 'R' or 'S' or 'K' or 'B' or 'D' or 'V' | 'G' => true
+  'T' or 'Y' or 'W' or 'K' or 'B' or 'D' or 'H' | 'T' => true
+  _                 | _                               => false
+}
+
 // Returns the positions at which every sample has a definite base.
 pub fn known_positions(alignment: Alignment) -> List<Size> {
   claim every position in result { position < alignment.width }
