@@ -29,6 +29,13 @@ test "sites rank by missing variants, then by those only there, and then by name
   ]
 }
 
+test "sites that tie are in alphabetical order, whatever their case or accents" {
+  sites = ["Zebra", "de Hoop", "Île", "Ezo", "Érable", "Addo", "Erable", "zoo"]
+  survey = Survey.of(fasta.parse(sites.map(site => ">{site}|{site}\nA\n").join("")), ["zoo"])
+  expect site_table(survey)[1..].map(row => row[0])
+    == ["Addo", "de Hoop", "Erable", "Érable", "Ezo", "Île", "Zebra", "zoo"]
+}
+
 // Returns the sites of the animals that match this one.
 fn sites_holding(animals: [Animal], animal: Animal) -> Set<herds.Site> {
   matching = animals.filter(other => herds.differences(animals, animal, other) == 0)
