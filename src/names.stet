@@ -11,3 +11,13 @@ pub fn key(name: Str) -> Text {
 
   unicode.name_key(unicode.words(visible).join(" "))
 }
+
+// Puts names in alphabetical order. Accents only break ties.
+pub fn sort_key(name: Str) -> (Text, Text) {
+  var unaccented = ""
+  for letter in unicode.nfd(key(name)).chars {
+    if unicode.category(letter) is not :nonspacing_mark { unaccented.push_char(letter) }
+  }
+
+  (unaccented, key(name))
+}

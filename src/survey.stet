@@ -2,6 +2,7 @@
 part proofs/survey
 
 import ./fasta { Alignment }
+import ./names
 import ./sites { Sites }
 import ./variants { Variant, counts_each_once, is_grouping, known_positions, letters_at }
 
@@ -168,7 +169,7 @@ spec fn Survey.outranks(self, a: Holding, b: Holding) -> Bool {
   if site_a.is_captive != site_b.is_captive { return site_b.is_captive }
   if a.absent != b.absent { return a.absent > b.absent }
   if a.only_here != b.only_here { return a.only_here > b.only_here }
-  site_a.name < site_b.name
+  names.sort_key(site_a.name) < names.sort_key(site_b.name)
 }
 
 // Counts the positions that were left out although no one base fits every animal there. Variety
