@@ -37,6 +37,7 @@
   refused.
 - The table of sites lists the wild ones first: by their variants that captivity lacks, then by
   those of them that no other site has, and then by name. The captive ones follow, by name.
+  Case is ignored there, and accents only break ties.
 - Variants are numbered from the commonest, with ties in order of sequence. The order of the input
   doesn't change the network, though it chooses the sites' colors.
 - A change such as `A12G` gives the base at the link's first end, its position in the input's

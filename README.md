@@ -81,7 +81,8 @@ picture's list of shapes. They don't cover the text of the SVG or the report, or
 ## What's only tested
 
 - Reading each header's names and each sequence's letters, the options, and the refusals.
-- Which names count as the same: those that differ only in case, spacing or invisible characters.
+- Which names count as the same (those that differ only in case, spacing or invisible characters),
+  and which of two comes first in the alphabet.
 - That the search finds intermediates. It's tested to stop only when no consensus of a link's ends
   and a third node would help. A search that found none would meet the proofs.
 - That each tick lies across its link, apart from the others and clear of every node.

@@ -125,7 +125,7 @@ pub fn Survey.holdings(self) -> List<Holding> {
 
   holdings.sorted_by(holding => {
     site = @sites.list[holding.site]
-    (site.is_captive, -holding.absent, -holding.only_here, copy site.name)
+    (site.is_captive, -holding.absent, -holding.only_here, names.sort_key(site.name))
   })
 }
 
