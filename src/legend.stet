@@ -20,7 +20,13 @@ const key_width = 370.0
 const column_gap = 12.0
 
 // SVG can't measure text, so this is a generous guess, for text that's 13 pixels high.
-pub fn text_width(text: Str) -> F64 { 7.2 * F64(unicode.display_width(text)) }
+pub fn text_width(text: Str) -> F64 { text.char_list().sum(letter_width) }
+
+fn letter_width(letter: Char) -> F64 {
+  if letter is 'M' | 'W' | 'm' | 'w' | '@' | '%' { return 13.2 }
+  if unicode.is_upper(letter) or letter == '&' { return 10.2 }
+  7.6 * F64(unicode.char_width(letter))
+}
 
 pub fn draw(survey: Survey, site_colors: [Color], unit_radius: F64) -> Panel {
   sites = site_table(survey, site_colors)
