@@ -128,6 +128,39 @@ test "each link joins its own nodes, and its ticks can be counted" (
   }
 }
 
+// Draws variants that have these numbers of changes from an unsampled ancestor. One is captive.
+fn star(changes: [Int]) -> Text {
+  var text = ""
+  for leaf, count in changes {
+    (before, after) = (changes[..leaf].sum(), changes[leaf + 1..].sum())
+    site = if leaf == 0 { "zoo" } else { "wild" }
+    text.add(">{leaf}|{site}\n{"A".repeat(before)}{"C".repeat(count)}{"A".repeat(after)}\n")
+  }
+
+  picture_of(text)
+}
+
+// Strokes are up to 1.6 pixels wide, so those that are 2 apart have white between them.
+fn are_apart(a: Segment, b: Segment) -> Bool {
+  not a.crosses(b)
+    and [a.from, a.to].all(end => (b.nearest_to(end) - end).length() > 2.0)
+    and [b.from, b.to].all(end => (a.nearest_to(end) - end).length() > 2.0)
+}
+
+fn expect_own_ticks(picture: Str) {
+  links = groups(picture, "link")
+  strokes = links.map(link => paths(link, "line") + paths(link, "tick"))
+  for own, link in links {
+    for tick in paths(link, "tick") {
+      for other in 0..links.size {
+        expect other == own or strokes[other].all(stroke => are_apart(tick, stroke))
+      }
+    }
+  }
+}
+
+test "the ticks of a star's links don't run together" { expect_own_ticks(star([3; 40])) }
+
 test "a circle's area and slices follow its animals" {
   circles = groups(picture_of(">1|zoo\nA\n>2|x\nA\n>3|x\nA\n>4|x\nA\n>5|x\nC"), "variant")
   expect circles.map(circle => copy between(circle.cut_text("outline").1 else "", " r=\"", "\""))
