@@ -161,6 +161,13 @@ fn expect_own_ticks(picture: Str) {
 
 test "the ticks of a star's links don't run together" { expect_own_ticks(star([3; 40])) }
 
+type Changes = Int where 1 <= it <= 8
+
+test "in a crowded picture, a tick touches only its own link" (changes: [Changes; 64]) {
+  set_time_limit(120s)
+  expect_own_ticks(star(changes.map(count => Int(count))))
+}
+
 test "a circle's area and slices follow its animals" {
   circles = groups(picture_of(">1|zoo\nA\n>2|x\nA\n>3|x\nA\n>4|x\nA\n>5|x\nC"), "variant")
   expect circles.map(circle => copy between(circle.cut_text("outline").1 else "", " r=\"", "\""))

@@ -36,6 +36,16 @@ def large_herd(variant_count, width):
     return "".join(records)
 
 
+def tangled_herd(seed):
+    """Returns FASTA for unrelated variants of a few positions, whose many ties cross each other."""
+    rng = random.Random(seed)
+    sites = ["Captive"] + rng.choices(["Captive", "North", "South"], k=199)
+    return "".join(
+        f">a{animal}|{site}\n{''.join(rng.choices('AG', k=12))}\n"
+        for animal, site in enumerate(sites)
+    )
+
+
 def with_class(element, name):
     return [each for each in element.iter() if each.get("class") == name]
 
@@ -58,6 +68,16 @@ def gap(point, start, end):
     """Returns how far a point is from a line segment."""
     along = min(max(((point - start) / (end - start)).real, 0), 1)
     return abs(start + along * (end - start) - point)
+
+
+def are_apart(a, b):
+    """Whether there's white between two strokes, each given by its ends."""
+
+    def straddles(ends, start, end):
+        return math.prod(((point - start) / (end - start)).imag for point in ends) < 0
+
+    gaps = [gap(point, *b) for point in a] + [gap(point, *a) for point in b]
+    return min(gaps) > 2 and not (straddles(a, *b) and straddles(b, *a))
 
 
 def distance(a, b):
@@ -236,6 +256,17 @@ def check_places(picture, body):
             middles.append(middle)
 
 
+def check_ticks_apart(body):
+    """A tick touches no other link or its ticks, where it would be counted as that link's."""
+    links = with_class(body, "link")
+    strokes = [(link, points(stroke)) for link in links for stroke in link[1:]]
+    for link in links:
+        for tick in map(points, with_class(link, "tick")):
+            for other, stroke in strokes:
+                is_near = other is not link and gap(tick[0], *stroke) < 20
+                assert not is_near or are_apart(tick, stroke), (link[0].text, other[0].text)
+
+
 def check_key(legend, body):
     """The key explains each symbol, and shows it at the size that it has in the network."""
     key = legend[-1]
@@ -282,6 +313,7 @@ def audit(fasta):
     check_style(style)
     check_key(legend, body)
     check_places(picture, body)
+    check_ticks_apart(body)
     sequences = check_circles(picture, samples, known, check_table(legend, samples, known))
     sampled = set(sequences)
     links = check_links(picture, sequences, known)
@@ -313,3 +345,5 @@ def audit(fasta):
 
 audit((pathlib.Path(__file__).parent.parent / "examples/wallabies.fasta").read_text())
 audit(large_herd(300, 600))
+for seed in range(3):
+    audit(tangled_herd(seed))
