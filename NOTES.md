@@ -13,7 +13,8 @@
 1. Each animal is counted in exactly one circle, in its own site's slice. Two animals share a circle
    just when they agree at every position that's known in every sample.
 2. A link has one tick for each position at which its ends differ. A position that's unknown in any
-   sample is never counted. The link runs between its own two nodes, and no node hides a tick.
+   sample is never counted. The link runs between its own two nodes, no node hides a tick,
+   and no tick touches another link or its ticks.
 3. A circle has a ring just when no captive animal carries its variant.
 4. Everything is joined, and a link is drawn just when it's part of some shortest tree, so no
    equally short alternative is lost.
@@ -43,7 +44,7 @@
 - A change such as `A12G` gives the base at the link's first end, its position in the input's
   alignment counting from 1, and the base at the other end.
 - The same input always gives the same picture. It grows to fit every tick, and a link's length is
-  only a rough guide to its changes.
+  only a rough guide to its changes. A link's ticks may leave a gap where another link crosses.
 - `--out` replaces a file all at once, and refuses to replace one that begins with a `>` header.
   That protects the input even when it's piped in, unless its file is in another format, as a
   compressed one is.

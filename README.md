@@ -75,8 +75,8 @@ picture's list of shapes. They don't cover the text of the SVG or the report, or
 
 ## What's checked on every run
 
-- The layout ends only once no nodes touch, no link passes under a node, and every tick has room.
-  That check is tested, and not proved.
+- The layout ends only once no nodes touch, no link passes under a node, and every tick has a
+  place clear of the other links and their ticks. That check is tested, and not proved.
 
 ## What's only tested
 
@@ -90,4 +90,4 @@ picture's list of shapes. They don't cover the text of the SVG or the report, or
   heading. test/audit.py reads the built program's SVG back, and checks it against the input.
 - That `--out` saves all or nothing, and never replaces a FASTA file.
 
-Ticks and labels move away from other links where there's room, but nothing promises that there is.
+Labels move away from other links where there's room, but nothing promises that there is.

@@ -32,13 +32,16 @@ pub fn Figure.of(network: Network) -> Figure {
 
   unit_radius = radius_of_one_animal(network)
   shapes = List.filled_by(network.nodes.size, node => shape_of(network, node, unit_radius))
-  discs = layout.arrange(shapes.map(outer_radius), network.links)
-  lines = lines_of(network, discs)
-  Figure {
-    nodes: List.filled_by(shapes.size, node => Node { shape: shapes[node], disc: discs[node] }),
-    lines,
-    labels: labels_of(network, discs, lines),
-    unit_radius,
+  var discs = layout.arrange(shapes.map(outer_radius), network.links)
+
+  // Marks keep their size as the layout grows, so sooner or later they all have room.
+  loop {
+    if lines_of(network, discs) is some(lines) {
+      nodes = List.filled_by(shapes.size, node => Node { shape: shapes[node], disc: discs[node] })
+      return Figure { nodes, lines, labels: labels_of(network, discs, lines), unit_radius }
+    }
+
+    spacing.enlarge(edit discs, 1.05)
   }
 }
 
@@ -79,21 +82,27 @@ fn outer_radius(shape: Shape) -> F64 {
   }
 }
 
-fn lines_of(network: Network, discs: [Disc]) -> List<Line> {
+// Returns none if some link has no room for its ticks, clear of the other links and theirs.
+fn lines_of(network: Network, discs: [Disc]) -> List<Line>? {
   require discs.size == network.nodes.size
-  claim result.size == network.links.size
-  claim every index, line in result { line.ticks.size == network.links[index].changes }
-  claim every index, link in network.links {
-    runs_between(result[index], discs[link.a], discs[link.b])
+  claim if result is some(lines) {
+    lines.size == network.links.size and every index, link in network.links {
+      lines[index].ticks.size == link.changes
+        and runs_between(lines[index], discs[link.a], discs[link.b])
+    }
   }
 
-  segments = network.links.map(link => spacing.segment_of(link, discs))
-  List.filled_by(network.links.size, index => {
-    link = network.links[index]
-    others = segments[..index] + segments[index + 1..]
-    ticks = marks.place_ticks(discs[link.a], discs[link.b], link.changes, others)
-    Line { segment: segments[index], ticks }
-  })
+  // `strokes` has every link's line, and then the ticks so far.
+  var lines = List<Line>(), strokes = network.links.map(link => spacing.segment_of(link, discs))
+  for index, link in network.links {
+    segment = spacing.segment_of(link, discs)
+    others = strokes[..index] + strokes[index + 1..]
+    ticks = try marks.place_ticks(discs[link.a], discs[link.b], link.changes, others)
+    strokes.append(ticks.map(center => marks.tick_at(center, segment)))
+    lines.push(Line { segment, ticks })
+  }
+
+  lines
 }
 
 // A label has the node's name, and the number of its animals if there are several.

@@ -21,6 +21,7 @@ test "where two links cross, neither's ticks touch the other" {
   network = network_of(">1|zoo\nAA\n>2|zoo\nAC\n>3|zoo\nCA\n>4|zoo\nCC")
   corners = [vec2(0.0, 0.0), vec2(100.0, 100.0), vec2(100.0, 0.0), vec2(0.0, 100.0)]
   lines = lines_of(network, corners.map(center => Disc { center, radius: 11.0 }))
+    else panic("there's room")
   expect lines[0].segment.crosses(lines[3].segment)
   for (own, other) in [(0, 3), (3, 0)] {
     [tick] = lines[own].ticks else panic("each link is one change")

@@ -32,4 +32,14 @@ pub inline fn Segment.crosses(self, other: Segment) -> Bool {
     and other.side_of(@from) * other.side_of(@to) < 0.0
 }
 
+pub fn Segment.gap_to(self, other: Segment) -> F64 {
+  if @crosses(other) { return 0.0 }
+  min(
+    min(@distance_to(other.from), @distance_to(other.to)),
+    min(other.distance_to(@from), other.distance_to(@to)),
+  )
+}
+
+fn Segment.distance_to(self, point: Point) -> F64 { (@nearest_to(point) - point).length() }
+
 fn Segment.side_of(self, point: Point) -> F64 { (@to - @from).cross(point - @from) }

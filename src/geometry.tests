@@ -12,3 +12,11 @@ test "a segment intrudes by its side or by its end" {
 expect segment(0.0, 0.0, 2.0, 2.0).crosses(segment(0.0, 2.0, 2.0, 0.0))
 expect not segment(0.0, 0.0, 2.0, 2.0).crosses(segment(2.0, 2.0, 3.0, 0.0))
 expect not segment(0.0, 0.0, 2.0, 2.0).crosses(segment(0.0, 5.0, 5.0, 0.0))
+
+expect segment(0.0, 0.0, 2.0, 2.0).gap_to(segment(0.0, 2.0, 2.0, 0.0)) == 0.0
+
+test "the gap between segments may be at any of their ends" {
+  upright = each(segment(5.0, 3.0, 5.0, 9.0), segment(5.0, 9.0, 5.0, 3.0))
+  level = segment(0.0, 0.0, 10.0, 0.0)
+  expect level.gap_to(upright) == 3.0 and upright.gap_to(level) == 3.0
+}

@@ -6,24 +6,64 @@ import ./spacing { tick_spacing }
 
 // Sizes are in pixels.
 pub const tick_length = 10.0
+const tick_gap = 3.0      // the least between a tick and another link, or one of its ticks
 const letter_width = 6.4  // on average, in a label
 const letter_radius = 6.0
 
-// Returns the middle of each tick on the link from `a` to `b`. They go halfway along it, unless
-// other lines are near enough there to make them hard to count.
-pub fn place_ticks(a: Disc, b: Disc, count: Size, other_lines: [Segment]) -> List<Point> {
-  claim result.size == count
+// Returns the middle of each tick on the link from `a` to `b`, or none if there's no room to keep
+// them clear of `others`, which are the other links and their ticks. They go halfway along it,
+// unless something is near enough there to make them hard to count.
+pub fn place_ticks(a: Disc, b: Disc, count: Size, others: [Segment]) -> List<Point>? {
+  claim if result is some(ticks) { ticks.size == count }
 
+  line = Segment { from: a.center, to: b.center }
+  near = others.filter(other => other.gap_to(line) < tick_length)
   along = (b.center - a.center).normalize() else panic("nodes are apart")
   slack = a.gap_to(b) - tick_spacing * F64(count - 1)
-  choices = [0.5, 0.4, 0.6, 0.3, 0.7, 0.2, 0.8].map(share => {
-    start = a.radius + slack * share
-    List.filled_by(count, tick => a.center + along * (start + tick_spacing * F64(tick)))
+  runs = [0.5, 0.4, 0.6, 0.3, 0.7, 0.2, 0.8].map(share => {
+    row(a.center, along, a.radius + slack * share, count)
   })
 
-  choices.min_by(ticks => {
-    ticks.sum(center => clutter(Disc { center, radius: tick_length }, other_lines, []))
-  }) else panic("there are choices")
+  clear_runs = runs.filter(ticks => ticks.all(center => is_clear(tick_at(center, line), near)))
+  best = clear_runs.min_by(ticks => {
+    ticks.sum(center => clutter(Disc { center, radius: tick_length }, near, []))
+  })
+
+  if best is some(ticks) { return ticks }
+
+  // Failing that, they take any clear places that are close together, skipping what's in the way.
+  room = (a.gap_to(b) / tick_spacing - 1.0).floor().to_int() else panic("a link's length is finite")
+  places = row(a.center, along, a.radius + tick_spacing, room)
+  tightest(places.filter(center => is_clear(tick_at(center, line), near)), count)
+}
+
+// The stroke of a tick whose middle is at `center`, on `line`.
+pub fn tick_at(center: Point, line: Segment) -> Segment {
+  across = (line.to - line.from).normalize_or_zero().perpendicular() * (tick_length / 2.0)
+  Segment { from: center - across, to: center + across }
+}
+
+fn row(origin: Point, along: Point, start: F64, count: Size) -> List<Point> {
+  claim result.size == count
+
+  List.filled_by(count, tick => origin + along * (start + tick_spacing * F64(tick)))
+}
+
+fn is_clear(tick: Segment, others: [Segment]) -> Bool {
+  others.all(other => other.gap_to(tick) >= tick_gap)
+}
+
+// Returns the `count` places in a row that span the least, or none if there are too few.
+fn tightest(places: [Point], count: Size) -> List<Point>? {
+  claim if result is some(ticks) { ticks.size == count }
+
+  if places.size < count { return none }
+  spans = List.filled_by(places.size - count + 1, first => {
+    (places[first + count - 1] - places[first]).length()
+  })
+
+  first = spans.find_min_by(span => span) else panic("there are enough places")
+  copy places[first..first + count]
 }
 
 // `letters` are discs that cover the text, which is centered on `center`.

@@ -7,9 +7,18 @@ test "ticks are evenly spaced, halfway between the nodes' edges" {
 
 test "ticks move away from a line that crosses theirs" {
   crossing = Segment { from: vec2(60.0, -50.0), to: vec2(60.0, 50.0) }
-  for tick in place_ticks(left, right, 3, [crossing]) {
+  ticks = place_ticks(left, right, 3, [crossing]) else panic("there's room")
+  for tick in ticks {
     expect (tick.x - 60.0).abs() >= tick_length and 10.0 < tick.x < 110.0
   }
+}
+
+test "ticks that can't all move away leave a gap for the line, if there's room" {
+  crossing = Segment { from: vec2(58.0, -50.0), to: vec2(58.0, 50.0) }
+  ticks = place_ticks(left, right, 14, [crossing]) else panic("there's room")
+  expect ticks.map(tick => tick.x)
+    == [16.0, 22.0, 28.0, 34.0, 40.0, 46.0, 52.0, 64.0, 70.0, 76.0, 82.0, 88.0, 94.0, 100.0]
+  expect place_ticks(left, right, 15, [crossing]) is none
 }
 
 test "a label goes below its node, unless something is there" {

@@ -5,7 +5,7 @@ import vectors { vec2 }
 import ./figure { Figure, Line, Node, diamond_radius, ring_offset }
 import ./geometry { Point, Segment }
 import ./legend { Panel }
-import ./marks { tick_length }
+import ./marks
 import ./network { Network }
 import ./palette
 import ./report
@@ -85,10 +85,12 @@ fn bounds(shapes: Figure) -> (Point, Point) {
 }
 
 fn draw_line(line: Line) -> List<Html> {
-  Segment { from, to } = line.segment
-  across = (to - from).normalize_or_zero().perpendicular() * (tick_length / 2.0)
-  var parts: List<Html> = [svg.line("line", from, to)]
-  for tick in line.ticks { parts.push(svg.line("tick", tick - across, tick + across)) }
+  var parts: List<Html> = [svg.line("line", line.segment.from, line.segment.to)]
+  for center in line.ticks {
+    Segment { from, to } = marks.tick_at(center, line.segment)
+    parts.push(svg.line("tick", from, to))
+  }
+
   parts
 }
 

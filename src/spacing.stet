@@ -106,9 +106,14 @@ pub fn spread(edit discs: List<Disc>, links: [Link]) {
       if not push_apart(edit discs, links) { return }
     }
 
-    for edit disc in discs { disc.center *= growth }
+    enlarge(edit discs, growth)
     growth += 0.02
   }
+}
+
+// Moves the nodes apart, which only widens the gaps between them and the links.
+pub fn enlarge(edit discs: List<Disc>, growth: F64) {
+  for edit disc in discs { disc.center *= growth }
 }
 
 // Returns whether anything had to move.
