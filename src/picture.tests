@@ -168,6 +168,28 @@ test "in a crowded picture, a tick touches only its own link" (changes: [Changes
   expect_own_ticks(star(changes.map(count => Int(count))))
 }
 
+// Returns how far a label's text is from a disc. Its letters average 5.4 pixels by 8.
+fn label_gap(middle: Point, text: Str, disc: Disc) -> F64 {
+  offset = disc.center - middle
+  outside = vec2(offset.x.abs() - 2.7 * F64(text.size), offset.y.abs() - 4.0)
+  outside.max(vec2(0.0, 0.0)).length() - disc.radius
+}
+
+fn expect_own_labels(picture: Str) {
+  nodes = drawn_nodes(picture)
+  labels = picture.split_text("<text class=\"label").list()
+  expect labels.size == nodes.size + 1
+  for label in labels[1..] {
+    middle =
+      vec2(number(between(label, " x=\"", "\"")), number(between(label, " y=\"", "\"")) - 4.0)
+    text = between(label, ">", "<")
+    nearest = nodes.keys().min_by(name => label_gap(middle, text, nodes[name]))
+    expect nearest == text.cut(' ').0
+  }
+}
+
+test "each label of a star is nearest to its own node" { expect_own_labels(star([1; 20])) }
+
 test "a circle's area and slices follow its animals" {
   circles = groups(picture_of(">1|zoo\nA\n>2|x\nA\n>3|x\nA\n>4|x\nA\n>5|x\nC"), "variant")
   expect circles.map(circle => copy between(circle.cut_text("outline").1 else "", " r=\"", "\""))
