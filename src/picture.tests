@@ -190,6 +190,14 @@ fn expect_own_labels(picture: Str) {
 
 test "each label of a star is nearest to its own node" { expect_own_labels(star([1; 20])) }
 
+test "each label is nearest to its own node" (first: Animal, others: List<Animal>) {
+  expect_own_labels(draw(Network.of(herds.survey_of(herds.herd(first, others)))))
+}
+
+test "in a crowded picture, each label is nearest to its own node" (changes: [Changes; 30]) {
+  expect_own_labels(star(changes.map(count => Int(count))))
+}
+
 test "a circle's area and slices follow its animals" {
   circles = groups(picture_of(">1|zoo\nA\n>2|x\nA\n>3|x\nA\n>4|x\nA\n>5|x\nC"), "variant")
   expect circles.map(circle => copy between(circle.cut_text("outline").1 else "", " r=\"", "\""))

@@ -80,6 +80,13 @@ def are_apart(a, b):
     return min(gaps) > 2 and not (straddles(a, *b) and straddles(b, *a))
 
 
+def label_gap(label, point):
+    """Returns how far a point is from a label's text, whose letters average 5.4 pixels by 8."""
+    offset = point - complex(float(label.get("x")), float(label.get("y")) - 4)
+    outside = abs(offset.real) - 2.7 * len(label.text), abs(offset.imag) - 4
+    return math.hypot(*(max(each, 0) for each in outside))
+
+
 def distance(a, b):
     return sum(x != y for x, y in zip(a, b))
 
@@ -238,6 +245,8 @@ def check_places(picture, body):
         center, radius = nodes[label.text.split()[0]]
         middle = complex(float(label.get("x")), float(label.get("y")) - 4)
         assert radius < abs(middle - center) < radius + 12 + 3.2 * len(label.text), label.text
+        nearest = min(nodes, key=lambda name: label_gap(label, nodes[name][0]) - nodes[name][1])
+        assert nearest == label.text.split()[0], (label.text, nearest)
 
     for link in with_class(body, "link"):
         title = link[0].text
