@@ -43,8 +43,8 @@
   doesn't change the network, though it chooses the sites' colors.
 - A change such as `A12G` gives the base at the link's first end, its position in the input's
   alignment counting from 1, and the base at the other end.
-- The same input always gives the same picture. It grows to fit every tick, and a link's length is
-  only a rough guide to its changes. A link's ticks may leave a gap where another link crosses.
+- The same input always gives the same picture. It grows to fit every tick and label, and a link's
+  length is only a rough guide to its changes. Its ticks may leave a gap where another link crosses.
 - `--out` replaces a file all at once, and refuses to replace one that begins with a `>` header.
   That protects the input even when it's piped in, unless its file is in another format, as a
   compressed one is.

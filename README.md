@@ -75,8 +75,9 @@ picture's list of shapes. They don't cover the text of the SVG or the report, or
 
 ## What's checked on every run
 
-- The layout ends only once no nodes touch, no link passes under a node, and every tick has a
-  place clear of the other links and their ticks. That check is tested, and not proved.
+- The layout ends only once no nodes touch, no link passes under a node, every tick is clear of the
+  other links and their ticks, and every label is nearest to its own node and covers no tick. That
+  check is tested, and not proved.
 
 ## What's only tested
 
@@ -90,4 +91,4 @@ picture's list of shapes. They don't cover the text of the SVG or the report, or
   heading. test/audit.py reads the built program's SVG back, and checks it against the input.
 - That `--out` saves all or nothing, and never replaces a FASTA file.
 
-Labels move away from other links where there's room, but nothing promises that there is.
+A label moves away from the links' lines where there's room, but may lie over one in a crowd.

@@ -36,9 +36,10 @@ pub fn Figure.of(network: Network) -> Figure {
 
   // Marks keep their size as the layout grows, so sooner or later they all have room.
   loop {
-    if lines_of(network, discs) is some(lines) {
+    if lines_of(network, discs) is some(lines)
+        and labels_of(network, discs, lines) is some(labels) {
       nodes = List.filled_by(shapes.size, node => Node { shape: shapes[node], disc: discs[node] })
-      return Figure { nodes, lines, labels: labels_of(network, discs, lines), unit_radius }
+      return Figure { nodes, lines, labels, unit_radius }
     }
 
     spacing.enlarge(edit discs, 1.05)
@@ -105,8 +106,9 @@ fn lines_of(network: Network, discs: [Disc]) -> List<Line>? {
   lines
 }
 
-// A label has the node's name, and the number of its animals if there are several.
-fn labels_of(network: Network, discs: [Disc], lines: [Line]) -> List<Label> {
+// A label has the node's name, and the number of its animals if there are several. Returns none if
+// one has no clear place beside its node.
+fn labels_of(network: Network, discs: [Disc], lines: [Line]) -> List<Label>? {
   segments = lines.map(line => line.segment)
   var labels = List<Label>(), taken = copy discs
   for line in lines {
@@ -119,7 +121,7 @@ fn labels_of(network: Network, discs: [Disc], lines: [Line]) -> List<Label> {
       text.add(" ({variant.animals.size})")
     }
 
-    label = marks.place_label(text, disc, segments, taken)
+    label = try marks.place_label(text, disc, discs[..node] + discs[node + 1..], segments, taken)
     taken.extend(label.letters)
     labels.push(label)
   }

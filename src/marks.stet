@@ -9,6 +9,7 @@ pub const tick_length = 10.0
 const tick_gap = 3.0      // the least between a tick and another link, or one of its ticks
 const letter_width = 6.4  // on average, in a label
 const letter_radius = 6.0
+const label_gap = 11.0  // the least between a label and a node that it doesn't name
 
 // Returns the middle of each tick on the link from `a` to `b`, or none if there's no room to keep
 // them clear of `others`, which are the other links and their ticks. They go halfway along it,
@@ -69,8 +70,15 @@ fn tightest(places: [Point], count: Size) -> List<Point>? {
 // `letters` are discs that cover the text, which is centered on `center`.
 pub data Label { text: Text, center: Point, letters: List<Disc> }
 
-// Puts the text beside `node`, on the side with the least in the way. Below it is best.
-pub fn place_label(text: Str, node: Disc, lines: [Segment], taken: [Disc]) -> Label {
+// Puts the text beside `node`, on the side with the least in the way. Below it is best. Returns
+// none if on every side it would cover something `taken`, or seem to be another node's label.
+pub fn place_label(
+  text: Str,
+  node: Disc,
+  other_nodes: [Disc],
+  lines: [Segment],
+  taken: [Disc],
+) -> Label? {
   half_width = letter_width * F64(text.size - 1) / 2.0
   choices = List.filled_by(16, side => {
     heading = direction(tau * (0.25 + F64(side) / 16.0))
@@ -84,11 +92,24 @@ pub fn place_label(text: Str, node: Disc, lines: [Segment], taken: [Disc]) -> La
     Label { text, center, letters }
   })
 
-  choices.min_by(label => {
+  // Only what's within this reach of the node can matter, on any side.
+  reach = 2.0 * (half_width + letter_radius) + 3.0 + label_gap
+  neighbors = other_nodes.filter(other => other.gap_to(node) < reach)
+  near_lines = lines.filter(line => line.intrusion(node, reach) > 0.0)
+  near_discs = taken.filter(disc => disc.gap_to(node) < reach)
+
+  clear = choices.filter(label => {
+    label.letters.all(letter => {
+      neighbors.all(other => other.gap_to(letter) >= label_gap)
+        and near_discs.all(disc => disc.gap_to(letter) >= 0.0)
+    })
+  })
+
+  clear.min_by(label => {
     label.letters.sum(
-      letter => clutter(Disc { ..letter, radius: letter_radius + 2.5 }, lines, taken)
+      letter => clutter(Disc { ..letter, radius: letter_radius + 2.5 }, near_lines, near_discs)
     )
-  }) else panic("there are choices")
+  })
 }
 
 // Scores how far other things reach into `spot`.

@@ -21,16 +21,29 @@ test "ticks that can't all move away leave a gap for the line, if there's room" 
   expect place_ticks(left, right, 15, [crossing]) is none
 }
 
+fn label_of(text: Str, lines: [Segment], taken: [Disc]) -> Label {
+  place_label(text, left, [], lines, taken) else panic("there are no other nodes")
+}
+
 test "a label goes below its node, unless something is there" {
-  below = place_label("V1 (12)", left, [], [left])
+  below = label_of("V1 (12)", [], [left])
   expect below.center.x.abs() < 0.01 and below.center.y > left.radius
 
   down = Segment { from: left.center, to: vec2(0.0, 90.0) }
-  for letter in place_label("V1 (12)", left, [down], [left]).letters {
+  for letter in label_of("V1 (12)", [down], [left]).letters {
     expect down.intrusion(letter, 0.0) == 0.0 and letter.gap_to(left) > 0.0
   }
 
-  for letter in place_label("V2", left, [], below.letters).letters {
+  for letter in label_of("V2", [], below.letters).letters {
     expect below.letters.all(other => other.gap_to(letter) > 0.0)
   }
+}
+
+test "a node that's hemmed in has no place for its label" {
+  around = List.filled_by(8, side => Disc {
+    center: direction(tau * F64(side) / 8.0) * 40.0,
+    radius: 10.0,
+  })
+
+  expect place_label("V1", left, around, [], []) is none
 }

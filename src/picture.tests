@@ -177,6 +177,7 @@ fn label_gap(middle: Point, text: Str, disc: Disc) -> F64 {
 
 fn expect_own_labels(picture: Str) {
   nodes = drawn_nodes(picture)
+  ticks = groups(picture, "link").flat_map(link => paths(link, "tick"))
   labels = picture.split_text("<text class=\"label").list()
   expect labels.size == nodes.size + 1
   for label in labels[1..] {
@@ -185,6 +186,10 @@ fn expect_own_labels(picture: Str) {
     text = between(label, ">", "<")
     nearest = nodes.keys().min_by(name => label_gap(middle, text, nodes[name]))
     expect nearest == text.cut(' ').0
+    for tick in ticks {
+      expect label_gap(middle, text, Disc { center: (tick.from + tick.to) * 0.5, radius: 5.0 })
+        > 0.0
+    }
   }
 }
 

@@ -238,7 +238,8 @@ def check_places(picture, body):
         for other, (other_center, other_radius) in nodes.items():
             assert other == name or abs(center - other_center) > radius + other_radius + 10
 
-    # Each label is beside its own node. A label's y is its baseline, a little below its middle.
+    # Each label is beside its own node, and covers no tick. Its y is a little below its middle.
+    ticks = [sum(points(tick)) / 2 for tick in with_class(body, "tick")]
     labels = with_class(body, "label") + with_class(body, "label faint")
     assert sorted(label.text.split()[0] for label in labels) == sorted(nodes)
     for label in labels:
@@ -247,6 +248,7 @@ def check_places(picture, body):
         assert radius < abs(middle - center) < radius + 12 + 3.2 * len(label.text), label.text
         nearest = min(nodes, key=lambda name: label_gap(label, nodes[name][0]) - nodes[name][1])
         assert nearest == label.text.split()[0], (label.text, nearest)
+        assert all(label_gap(label, tick) > 5 for tick in ticks), label.text
 
     for link in with_class(body, "link"):
         title = link[0].text
