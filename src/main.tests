@@ -88,6 +88,13 @@ test "an input that's piped in isn't overwritten" with scenarios {
   })
 }
 
+test "a file with two byte order marks isn't overwritten" with scenarios {
+  with_tool(() => {
+    scenarios.write_file("marked.fasta", "\u{feff}\u{feff}{herd}")
+    expect run_command("marked.fasta -o marked.fasta").exit_code == 3
+  })
+}
+
 type Padding = byte_order_mark | line_feed | windows_line_end | space | tab | no_break_space
 
 table spelling(padding: Padding) -> Str {
