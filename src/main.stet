@@ -36,7 +36,7 @@ fn holds_sequences(path: Path) -> Bool {
   var lines = io.reader(path)
   while lines.read_line() is some(bytes) {
     line = bytes.utf8_lossy()
-    if not line.is_blank() { return fasta.is_header(line) }
+    if not line.is_blank() { return fasta.is_header(line.trim_prefix("\u{feff}")) }
   }
 
   false
