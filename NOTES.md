@@ -7,7 +7,14 @@
 - **Are equally good intermediates all kept?** No. A second one wouldn't shorten the network, so
   only one is drawn. Ties between links are all kept.
 - **Is a gap (`-`) a known position?** It's taken as unknown, like `N`, so an insertion or a
-  deletion doesn't make a new variant.
+  deletion doesn't make a new variant, and brings no warning. The alternative is a fifth base.
+- **Does a code such as `R` mean an unread base, or an animal that has both A and G?** It's taken as
+  unread. So a G that's only in such wild animals isn't reported as missing from captivity.
+- **Should one poor sample be able to hide every difference?** As the spec says, its unknown
+  positions are left out for all. The headline can then say that captivity holds every variant, with
+  only the line below it as a warning. The alternative is to refuse such a sample, or leave it out.
+- **Is a site named `captive` still captive when `--captive` names another?** No, it counts as wild,
+  and its variants may get rings. The alternative is that the option adds to the default.
 
 ## Rules that must always hold
 1. Each animal is counted in exactly one circle, in its own site's slice. Two animals share a circle

@@ -40,7 +40,8 @@ there. The picture says how many positions were compared, and whether animals di
 It exits with 1 for a mistake in the data, 2 for a wrong option or a file that can't be read, and 3
 if the output can't be written. 200 variants take about a second, and 2,000 about a minute.
 
-The search for intermediates is greedy, so a still shorter network may exist.
+The search for intermediates is greedy, so a still shorter network may exist. A node with hundreds of
+links makes a picture that's too large to read, so use `--report` for those.
 
 ## What's proved
 
@@ -71,7 +72,8 @@ run will.
 "Shortest" is defined in src/joining.stet, over every set of links and with no algorithm.
 
 The proofs start from the samples as they were read, and stop at the table's numbers and the
-picture's list of shapes. They don't cover the text of the SVG or the report, or where a tick is.
+picture's list of shapes. They don't cover the text of the SVG or the report, a circle's size, or
+where a tick is.
 
 ## What's checked on every run
 
@@ -87,8 +89,9 @@ picture's list of shapes. They don't cover the text of the SVG or the report, or
 - That the search finds intermediates. It's tested to stop only when no consensus of a link's ends
   and a third node would help. A search that found none would meet the proofs.
 - That each tick lies across its link, apart from the others and clear of every node.
-- Writing the SVG and the report: slices and their colors, labels, the table, the key and the
-  heading. test/audit.py reads the built program's SVG back, and checks it against the input.
+- Writing the SVG and the report: circles' sizes, slices and their colors, labels, the table, the
+  key and the heading, with its warning that animals differ at positions left out. test/audit.py
+  reads the built program's SVG back, and checks it against the input.
 - That `--out` saves all or nothing, and never replaces a FASTA file.
 
 A label moves away from the links' lines where there's room, but may lie over one in a crowd.
