@@ -40,8 +40,8 @@ there. The picture says how many positions were compared, and whether animals di
 It exits with 1 for a mistake in the data, 2 for a wrong option or a file that can't be read, and 3
 if the output can't be written. 200 variants take about a second, and 2,000 about a minute.
 
-The search for intermediates is greedy, so a still shorter network may exist. A node with hundreds of
-links makes a picture that's too large to read, so use `--report` for those.
+The search for intermediates is greedy, so a still shorter network may exist. A node with hundreds
+of links can make a picture that's too large to read, so use `--report` for those.
 
 ## What's proved
 
