@@ -52,6 +52,52 @@ test "--captive names the captive sites, in place of the default" with scenarios
   })
 }
 
+test "a read that stops halfway brings no all-clear" with scenarios {
+  input = ">c1|Captive\nACGTACGT\n>c2|Captive\nACGTNNNN\n>n1|North\nACGTACGA\n>s1|South\nACGTACCT\n"
+  stdout = """
+    Captivity holds every variant found, but 4 of 8 positions were left out.
+    4 animals, compared at the 4 of 8 positions known in every sample. Animals also differ at 2 of those left out.
+    Joining every variant takes 0 changes.
+
+    Site     Animals  Variants  Not in captivity  Only here
+    North          1         1                 0          0
+    South          1         1                 0          0
+    Captive        2         1           captive          -
+
+    Variants
+      V1: 4 animals
+        Captive: c1, c2
+        North: n1
+        South: s1
+
+    """
+  with_tool(() => {
+    expect run_command("--report", input: input) == CommandResult { stdout }
+  })
+}
+
+test "a deletion brings no all-clear" with scenarios {
+  input = ">c1|Captive\nACGTACGT\n>n1|North\nAC-TACGT\n"
+  stdout = """
+    Captivity holds every variant found, but 1 of 8 positions was left out.
+    2 animals, compared at the 7 of 8 positions known in every sample.
+    Joining every variant takes 0 changes.
+
+    Site     Animals  Variants  Not in captivity  Only here
+    North          1         1                 0          0
+    Captive        1         1           captive          -
+
+    Variants
+      V1: 2 animals
+        Captive: c1
+        North: n1
+
+    """
+  with_tool(() => {
+    expect run_command("--report", input: input) == CommandResult { stdout }
+  })
+}
+
 test "the picture is printed, or saved with --out" with scenarios {
   with_tool(() => {
     printed = run_command("herd.fasta").stdout

@@ -232,6 +232,13 @@ test "each node is labeled, with its count if it has several animals" {
   for label in ["V1 (2)", "V2", "V3", "i1"] { expect picture.count(">{label}</text>") == 1 }
 }
 
+test "the heading and the title say that positions were left out" {
+  picture = picture_of(">c1|zoo\nACGTACGT\n>c2|zoo\nACGTNNNN\n>n1|North\nACGTACGA")
+  headline = "Captivity holds every variant found, but 4 of 8 positions were left out"
+  expect between(picture, "<title>", "</title>") == headline
+  expect between(between(picture, "<text class=\"title\"", "</text>"), ">", "\n") == headline
+}
+
 test "the legend ranks the sites, each beside the color of its slices" {
   picture = picture_of(">1|zoo\nA\n>2|East\nA\n>3|West\nC\n>4|West\nC")
   expect picture.contains(">1 of 2 variants is absent from captivity</text>")
