@@ -1,15 +1,29 @@
 // Describes the results in plain text.
 import printf
 import unicode
+import ./fasta { Alignment }
 import ./network { Network }
 import ./spanning { Link }
 import ./survey { Survey }
 
+const all_clear = "Every sampled variant is held in captivity"
+
 pub fn headline(survey: Survey) -> Text {
+  // People quote this line, so it gives the all-clear only if no difference can have been missed.
+  claim (result == all_clear)
+    == (is_fully_read(survey.alignment)
+      and every variant in survey.variants { not survey.is_absent_from_captivity(variant) })
+
   absent = survey.variants.count(variant => survey.is_absent_from_captivity(variant))
-  if absent == 0 { return "Every sampled variant is held in captivity" }
+  if absent == 0 { return all_clear }
   verb = if absent == 1 { "is" } else { "are" }
   "{absent} of {survey.variants.size} variants {verb} absent from captivity"
+}
+
+spec fn is_fully_read(alignment: Alignment) -> Bool {
+  every position in 0..alignment.width {
+    every sample in alignment.samples { "ACGT".has(sample.letters[position]) }
+  }
 }
 
 pub fn coverage(survey: Survey) -> Text {

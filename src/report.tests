@@ -85,10 +85,29 @@ test "the table of sites and the headline are a plain count's" (
       + ["captive {captive.animals} {captive.variants} captive -"]
 
   total = carriers(animals, animals).size
-  if total == captive.variants {
-    expect headline(survey) == "Every sampled variant is held in captivity"
-  } else {
+  left_out = [0, 1, 2, 3, 4, 5].count(position => animals.any(animal => animal.unread == position))
+  if total > captive.variants {
     expect headline(survey).starts_with("{total - captive.variants} of {total} variants")
+  } else if left_out > 0 {
+    expect headline(survey).starts_with("Captivity holds every variant found, but {left_out} of 6 ")
+  } else {
+    expect headline(survey) == "Every sampled variant is held in captivity"
+  }
+}
+
+test "the headline counts the positions left out, whatever the reason and whoever it's in" {
+  unknown = each("N-?RYSWKMBDHV".char_list())
+  (poor, whole) = each(("zoo", "wild"), ("wild", "zoo"))
+  for (left_out, width, ending) in [
+    (1, 2, "1 of 2 positions was left out"),
+    (2, 999, "2 of 999 positions were left out"),
+    (1, 1000, "1 of 1,000 positions was left out"),
+    (1000, 16500, "1,000 of 16,500 positions were left out"),
+  ] {
+    letters = "{unknown}".repeat(left_out) + "A".repeat(width - left_out)
+    input = ">1|{poor}\n{letters}\n>2|{whole}\n{"A".repeat(width)}"
+    expect headline(Survey.of(fasta.parse(input), ["zoo"]))
+      == "Captivity holds every variant found, but {ending}"
   }
 }
 
