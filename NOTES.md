@@ -11,8 +11,7 @@
 - **Does a code such as `R` mean an unread base, or an animal that has both A and G?** It's taken as
   unread. So a G that's only in such wild animals isn't reported as missing from captivity.
 - **Should one poor sample be able to hide every difference?** As the spec says, its unknown
-  positions are left out for all. The headline can then say that captivity holds every variant, with
-  only the line below it as a warning. The alternative is to refuse such a sample, or leave it out.
+  positions are left out for all. The alternative is to refuse such a sample, or leave it out.
 - **Is a site named `captive` still captive when `--captive` names another?** No, it counts as wild,
   and its variants may get rings. The alternative is that the option adds to the default.
 
@@ -29,6 +28,8 @@
    any, the network is shorter than it would be with none.
 6. An inferred intermediate never looks like a sample: it has no sample's sequence, holds no
    animals, and is never drawn as a circle or given a ring.
+7. The headline never says that every sampled variant is held in captivity when a position was left
+   out.
 
 ## Other rules that a user would notice
 - Names of sites and of animals are matched whatever their case, the kind or number of spaces

@@ -30,6 +30,10 @@ example, whose data is made up:
 
 A position is left out for every animal if any has `N`, `?`, `-` or another IUPAC ambiguity code
 there. The picture says how many positions were compared, and whether animals differ at the others.
+The headline says "Every sampled variant is held in captivity" only if none is absent and no
+position was left out. If none is absent but some positions were left out, it says how many:
+
+    Captivity holds every variant found, but 4 of 8 positions were left out
 
 | Option | Meaning |
 |-|-|
@@ -54,6 +58,8 @@ run will.
 - Each animal is counted in exactly one circle, under its own site. Two animals share a circle just
   when they agree at all of those positions.
 - A circle has a ring just when none of its animals is from a captive site.
+- The headline is "Every sampled variant is held in captivity" just when every variant has a captive
+  carrier and every sample has A, C, G or T at every position.
 - The table has one row for each site, with the right four counts. Wild sites come first, ranked by
   their variants that captivity lacks, then by those that only they have, and then by name.
 
@@ -71,9 +77,9 @@ run will.
 
 "Shortest" is defined in src/joining.stet, over every set of links and with no algorithm.
 
-The proofs start from the samples as they were read, and stop at the table's numbers and the
-picture's list of shapes. They don't cover the text of the SVG or the report, a circle's size, or
-where a tick is.
+The proofs start from the samples as they were read, and stop at the headline, the table's numbers
+and the picture's list of shapes. They don't cover the text of the SVG or the report, the other
+headlines' words and numbers, a circle's size, or where a tick is.
 
 ## What's checked on every run
 

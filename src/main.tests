@@ -44,7 +44,7 @@ test "bad input is refused with the reason" with scenarios {
 test "--captive names the captive sites, in place of the default" with scenarios {
   with_tool(() => {
     expect run_command("herd.fasta -c south").stdout.contains("1 of 3 variants is absent")
-    expect run_command("herd.fasta -c South -c North").stdout.contains("Every sampled variant")
+    expect run_command("herd.fasta -c South -c North").stdout.contains("Captivity holds every")
     expect run_command("herd.fasta -c South -c Nort")
       == refusal(1, "no sample is from \"Nort\": name each captive site with --captive")
     expect run_command("", input: ">a|x\nA")

@@ -15,9 +15,16 @@ pub fn headline(survey: Survey) -> Text {
       and every variant in survey.variants { not survey.is_absent_from_captivity(variant) })
 
   absent = survey.variants.count(variant => survey.is_absent_from_captivity(variant))
-  if absent == 0 { return all_clear }
-  verb = if absent == 1 { "is" } else { "are" }
-  "{absent} of {survey.variants.size} variants {verb} absent from captivity"
+  if absent > 0 {
+    verb = if absent == 1 { "is" } else { "are" }
+    return "{absent} of {survey.variants.size} variants {verb} absent from captivity"
+  }
+
+  left_out = survey.alignment.width - survey.known.size
+  if left_out == 0 { return all_clear }
+  share = "{left_out.with_commas()} of {survey.alignment.width.with_commas()} positions"
+  verb = if left_out == 1 { "was" } else { "were" }
+  "Captivity holds every variant found, but {share} {verb} left out"
 }
 
 spec fn is_fully_read(alignment: Alignment) -> Bool {

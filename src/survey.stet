@@ -12,6 +12,7 @@ pub type Survey {
   pub readonly variants: List<Variant>,
   pub readonly sites: Sites,
 }
+  claim @known == known_positions(@alignment)
   claim @sites.of_animal.size == @alignment.samples.size
   claim @variants.size > 0 and every variant in @variants { variant.sequence.size == @known.size }
   claim counts_each_once(@variants, @alignment.samples.size)

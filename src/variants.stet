@@ -28,6 +28,9 @@ pub fn known_positions(alignment: Alignment) -> List<Size> {
       == every sample in alignment.samples { "ACGT".has(sample.letters[position]) }
   }
 
+  claim (result.size == alignment.width)
+    == every position in 0..alignment.width { result.has(position) }
+
   var known = List<Size>()
   for position in 0..alignment.width {
     if alignment.samples.all(sample => is_base(sample.letters[position])) { known.push(position) }
