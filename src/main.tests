@@ -15,6 +15,7 @@ const herd = """
   """
 
 const herd_report: Str = embed "../test/herd.txt"
+const wallabies: Str = embed "../examples/wallabies.fasta"
 
 fn with_tool(scene: fn()) {
   scenarios.run(main, autostart: false, files: [("herd.fasta", herd)], scene)
@@ -49,6 +50,44 @@ test "--captive names the captive sites, in place of the default" with scenarios
       == refusal(1, "no sample is from \"Nort\": name each captive site with --captive")
     expect run_command("", input: ">a|x\nA")
       == refusal(1, "no sample is from \"captive\": name each captive site with --captive")
+  })
+}
+
+test "naming a second captive site leaves the first one captive" with scenarios {
+  input = ">c1|Captive\nAAAA\n>z1|Zoo\nAAAC\n>n1|North\nAAAA\n>n2|North\nAAGC\n"
+  stdout = """
+    1 of 3 variants is absent from captivity.
+    4 animals, compared at the 4 of 4 positions known in every sample.
+    Joining every variant takes 2 changes.
+
+    Site     Animals  Variants  Not in captivity  Only here
+    North          2         2                 1          1
+    Captive        1         1           captive          -
+    Zoo            1         1           captive          -
+
+    Variants
+      V1: 2 animals
+        Captive: c1
+        North: n1
+      V2: 1 animal
+        Zoo: z1
+      V3: 1 animal, absent from captivity
+        North: n2
+
+    Links
+      V1 to V2: 1 change (A4C)
+      V2 to V3: 1 change (A3G)
+
+    """
+  with_tool(() => {
+    expect run_command("--report -c zoo", input: input) == CommandResult { stdout }
+  })
+}
+
+test "the wallabies lack 6 variants once Gull Island is captive too" with scenarios {
+  with_tool(() => {
+    printed = run_command("--report -c \"Gull Island\"", input: wallabies).stdout
+    expect printed.starts_with("6 of 14 variants are absent from captivity.\n")
   })
 }
 
