@@ -2,6 +2,7 @@
 import ./geometry { Disc, Point, Segment }
 import ./layout
 import ./marks { Label }
+import ./names
 import ./network { Network }
 import ./spacing
 
@@ -28,6 +29,15 @@ pub fn Figure.of(network: Network) -> Figure {
   claim every index, line in result.lines { line.ticks.size == network.links[index].changes }
   claim every index, link in network.links {
     runs_between(result.lines[index], result.nodes[link.a].disc, result.nodes[link.b].disc)
+  }
+
+  // Whatever the options, nobody is sent to collect a variant that the site named "captive" holds.
+  claim every index, variant in network.survey.variants {
+    every animal in variant.animals {
+      if names.key(network.survey.alignment.samples[animal].site) == names.key("captive") {
+        result.nodes[index].shape is :circle(_, _, false)
+      }
+    }
   }
 
   unit_radius = radius_of_one_animal(network)

@@ -91,6 +91,36 @@ test "the wallabies lack 6 variants once Gull Island is captive too" with scenar
   })
 }
 
+// `base` is that of the site's one animal, so each site has a variant of its own.
+table Place | spelled: Str    | base: Str {
+  captive   | "CAP\u{ad}tive" | "A"
+  zoo       | "Zoo"           | "C"
+  farm      | "Captive Farm"  | "G"
+  north     | "North"         | "T"
+}
+
+fn subset(bits: Int) -> List<Place> { Place.all.filter(place => ((bits >> Int(place)) & 1) == 1) }
+
+test "the captive sites are the one named captive and those in the options" with scenarios {
+  (sampled, named) = (subset(each(1..16)), subset(each(0..16)))
+  input = sampled.map(place => ">{place.name}|{place.spelled}\n{place.base}\n").join("")
+  options = named.map(place => "-c '{place.spelled.lower_ascii()}'").join(" ")
+  needed: List<Place> = if named.is_empty() { [:captive] } else { named }
+  with_tool(() => {
+    outcome = run_command(options, input: input)
+    if not needed.all(place => sampled.has(place)) {
+      expect outcome.exit_code == 1 and outcome.stdout == ""
+      expect outcome.stderr.starts_with("variant-network: no sample is from ")
+      return
+    }
+
+    expect outcome.exit_code == 0
+    circles = outcome.stdout.split_text("<g class=\"variant\">").list()
+    expect circles[1..].map(circle => circle.contains("\"ring\""))
+      == sampled.map(place => place != :captive and not named.has(place))
+  })
+}
+
 test "a read that stops halfway brings no all-clear" with scenarios {
   input = ">c1|Captive\nACGTACGT\n>c2|Captive\nACGTNNNN\n>n1|North\nACGTACGA\n>s1|South\nACGTACCT\n"
   stdout = """

@@ -16,6 +16,9 @@ pub type Survey {
   claim @sites.of_animal.size == @alignment.samples.size
   claim @variants.size > 0 and every variant in @variants { variant.sequence.size == @known.size }
   claim counts_each_once(@variants, @alignment.samples.size)
+  claim every animal, sample in @alignment.samples {
+    if names.key(sample.site) == names.key("captive") { @sites.is_captive(animal) }
+  }
 
 pub type Error = no_known_positions | no_such_site(Text)
 
