@@ -12,8 +12,6 @@
   unread. So a G that's only in such wild animals isn't reported as missing from captivity.
 - **Should one poor sample be able to hide every difference?** As the spec says, its unknown
   positions are left out for all. The alternative is to refuse such a sample, or leave it out.
-- **Is a site named `captive` still captive when `--captive` names another?** No, it counts as wild,
-  and its variants may get rings. The alternative is that the option adds to the default.
 
 ## Rules that must always hold
 1. Each animal is counted in exactly one circle, in its own site's slice. Two animals share a circle
@@ -30,14 +28,14 @@
    animals, and is never drawn as a circle or given a ring.
 7. The headline never says that every sampled variant is held in captivity when a position was left
    out.
+8. A variant that an animal at the site named `captive` carries never has a ring, whatever the
+   options.
 
 ## Other rules that a user would notice
 - Names of sites and of animals are matched whatever their case, the kind or number of spaces
   between their words, and any invisible characters. A site is shown as first spelled.
 - A header's site follows its last `|`, so an animal's name may have bars in it.
 - An animal's name may appear only once, even at two sites, so that it's never counted twice.
-- A captive site that has no samples is refused, including the default one. Otherwise a misspelling
-  would put rings on variants that captivity holds.
 - Input with no position known in every sample is refused, since it would seem that nothing is
   missing from captivity.
 - Animals are said to differ at a position that's left out when no one base fits them all. So `A`

@@ -18,7 +18,7 @@ In a browser, point at a circle to see its animals, or at a link to see its chan
     stet build -o tmp/variant-network
     tmp/variant-network examples/wallabies.fasta -o tmp/wallabies.svg
     tmp/variant-network examples/wallabies.fasta --report
-    tmp/variant-network examples/wallabies.fasta -c Captive -c "Gull Island" > tmp/reserve.svg
+    tmp/variant-network examples/wallabies.fasta -c "Gull Island" > tmp/reserve.svg
 
 The input is aligned FASTA, from a file or standard input. Each header is `>ANIMAL|SITE`, as in the
 example, whose data is made up:
@@ -37,9 +37,14 @@ position was left out. If none is absent but some positions were left out, it sa
 
 | Option | Meaning |
 |-|-|
-| `-c`, `--captive SITE` | A captive site. Repeat it for several. The default is the site named `captive` |
+| `-c`, `--captive SITE` | A captive site, besides any named `captive`. Repeat it for several |
 | `-o`, `--out FILE` | Save the result instead of printing it |
 | `--report` | Write text instead of a picture: the sites, each variant's animals and each link's changes |
+
+A site named `captive`, in any case, is always captive, and `--captive` names more. With that option
+the input needn't have a site named `captive`. Without it, an input with no such site is refused. So
+is any name given to the option that has no samples, `captive` included, since a misspelling would
+put rings on variants that captivity holds.
 
 It exits with 1 for a mistake in the data, 2 for a wrong option or a file that can't be read, and 3
 if the output can't be written. 200 variants take about a second, and 2,000 about a minute.
@@ -57,7 +62,8 @@ run will.
 - The positions that are compared are exactly those where every sample has A, C, G or T.
 - Each animal is counted in exactly one circle, under its own site. Two animals share a circle just
   when they agree at all of those positions.
-- A circle has a ring just when none of its animals is from a captive site.
+- A circle has a ring just when none of its animals is from a captive site. A variant that an
+  animal at the site named `captive` carries never has one, whichever other sites are captive.
 - The headline is "Every sampled variant is held in captivity" just when every variant has a captive
   carrier and every sample has A, C, G or T at every position.
 - The table has one row for each site, with the right four counts. Wild sites come first, ranked by

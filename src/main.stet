@@ -10,9 +10,12 @@ import ./survey { Survey }
 
 // Draws a network of DNA variants as SVG, with rings around those that captivity lacks. It reads
 // aligned sequences from a FASTA FILE, or from standard input. Each header is >ANIMAL|SITE.
+// A site named "captive" is always captive, and --captive names more. Without that option, the
+// input has to have a site named "captive". With it, it needn't, but any name that's given to it
+// and has no samples is refused, "captive" included.
 data Options {
   file: cli.FileOrDash?,
-  captive: List<Text>,  // a captive site, in place of the one named "captive"
+  captive: List<Text>,  // a captive site, besides any named "captive"
   out: cli.File?,       // save to this file, and print nothing
   report: Bool,         // write a text report in place of the picture
 }
@@ -62,8 +65,7 @@ fn run(options: Options) {
   out = options.out?.path()
   if out is some(path) { refuse_to_overwrite(path) }
 
-  captive: List<Text> = if options.captive.is_empty() { ["captive"] } else { options.captive }
-  surveyed = Survey.of(alignment, captive) catch e { fail Failure.bad_data(e.message()) }
+  surveyed = Survey.of(alignment, options.captive) catch e { fail Failure.bad_data(e.message()) }
   joined = Network.of(surveyed)
   output = if options.report { report.text(joined) } else { picture.draw(joined) }
   io.save_or_print(out, add => add(output)) catch e {

@@ -42,13 +42,14 @@ test "bad input is refused with the reason" with scenarios {
   })
 }
 
-test "--captive names the captive sites, in place of the default" with scenarios {
+test "--captive names more captive sites, and each has to have samples" with scenarios {
   with_tool(() => {
-    expect run_command("herd.fasta -c south").stdout.contains("1 of 3 variants is absent")
+    expect run_command("herd.fasta -c north").stdout.contains("2 of 3 variants are absent")
+    expect run_command("herd.fasta -c south").stdout.contains("Captivity holds every")
     expect run_command("herd.fasta -c South -c North").stdout.contains("Captivity holds every")
     expect run_command("herd.fasta -c South -c Nort")
       == refusal(1, "no sample is from \"Nort\": name each captive site with --captive")
-    expect run_command("", input: ">a|x\nA")
+    expect run_command(each("", "-c captive", "-c x -c captive"), input: ">a|x\nA")
       == refusal(1, "no sample is from \"captive\": name each captive site with --captive")
   })
 }
@@ -81,6 +82,36 @@ test "naming a second captive site leaves the first one captive" with scenarios 
     """
   with_tool(() => {
     expect run_command("--report -c zoo", input: input) == CommandResult { stdout }
+  })
+}
+
+test "with --captive, no site need be named captive" with scenarios {
+  input = ">z1|Zoo\nACGT\n>n1|North\nACGT\n"
+  stdout = """
+    Every sampled variant is held in captivity.
+    2 animals, compared at the 4 of 4 positions known in every sample.
+    Joining every variant takes 0 changes.
+
+    Site   Animals  Variants  Not in captivity  Only here
+    North        1         1                 0          0
+    Zoo          1         1           captive          -
+
+    Variants
+      V1: 2 animals
+        Zoo: z1
+        North: n1
+
+    """
+  with_tool(() => {
+    expect run_command("--report -c Zoo", input: input) == CommandResult { stdout }
+  })
+}
+
+test "a misspelled captive site is refused, even beside the one named captive" with scenarios {
+  input = ">c1|Captive\nAAAA\n>z1|Zoo\nAAAC\n>n1|North\nAAAA\n>n2|North\nAAGC\n"
+  with_tool(() => {
+    expect run_command("--report -c Zooo", input: input)
+      == refusal(1, "no sample is from \"Zooo\": name each captive site with --captive")
   })
 }
 

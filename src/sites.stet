@@ -2,6 +2,9 @@
 import ./fasta { Sample }
 import ./names
 
+// The site of this name is captive, whichever others are.
+pub const always_captive = "captive"
+
 // `name` is spelled as in the site's first sample.
 pub data Site { name: Text, is_captive: Bool }
 
@@ -26,7 +29,9 @@ pub fn Sites.of(samples: [Sample], captive_names: [Text]) -> Sites {
   }
 
   claim every site in result.list {
-    site.is_captive == any name in captive_names { names.key(name) == names.key(site.name) }
+    site.is_captive
+      == (names.key(site.name) == names.key("captive")
+        or any name in captive_names { names.key(name) == names.key(site.name) })
   }
 
   captive_keys = captive_names.map(name => names.key(name))
@@ -45,7 +50,8 @@ pub fn Sites.of(samples: [Sample], captive_names: [Text]) -> Sites {
     key = names.key(sample.site)
     if not indexes.has(key) {
       indexes[key] = list.size
-      list.push(Site { name: sample.site, is_captive: captive_keys.has(key) })
+      is_captive = key == names.key(always_captive) or captive_keys.has(key)
+      list.push(Site { name: sample.site, is_captive })
     }
 
     of_animal.push(indexes[key])

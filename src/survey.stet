@@ -3,7 +3,7 @@ part proofs/survey
 
 import ./fasta { Alignment }
 import ./names
-import ./sites { Sites }
+import ./sites { Sites, always_captive }
 import ./variants { Variant, counts_each_once, is_grouping, known_positions, letters_at }
 
 pub type Survey {
@@ -29,9 +29,12 @@ pub fn Error.message(self) -> Text {
   }
 }
 
+// `captive_names` are in addition to the site named "captive", which is needed if there are none.
 pub fn Survey.of(alignment: Alignment, captive_names: [Text]) -> Survey {
   claim fails
     == (known_positions(alignment).is_empty()
+      or (captive_names.is_empty()
+        and not Sites.of(alignment.samples, captive_names).has("captive"))
       or any name in captive_names { not Sites.of(alignment.samples, captive_names).has(name) })
   claim if succeeds {
     result.alignment == alignment
@@ -48,6 +51,10 @@ pub fn Survey.of(alignment: Alignment, captive_names: [Text]) -> Survey {
 
   // A misspelled captive site would count as wild, and its variants would seem to be missing.
   sites = Sites.of(alignment.samples, captive_names)
+  if captive_names.is_empty() and not sites.has(always_captive) {
+    fail Error.no_such_site(always_captive)
+  }
+
   if captive_names.first_where(name => not sites.has(name)) is some(name) {
     fail Error.no_such_site(name)
   }

@@ -5,6 +5,7 @@ set -eu
 printf '>a|North\nACGT\n>b|captive\nACGA\n' > in.fasta
 "$PROGRAM" in.fasta --report | grep -q '2 animals'
 "$PROGRAM" --help | grep -q usage
+"$PROGRAM" --help | grep -q '"captive" is always captive'
 
 "$PROGRAM" in.fasta -o saved.svg
 "$PROGRAM" < in.fasta | cmp - saved.svg
