@@ -198,6 +198,33 @@ test "a deletion brings no all-clear" with scenarios {
   })
 }
 
+test "a link of 25 changes lists them all, and has 25 ticks" with scenarios {
+  input = ">c1|Captive\nAAAAAAAAAAAAAAAAAAAAAAAAAAAAAA\n>n1|North\nGGGGGGGGGGGGGGGGGGGGGGGGGAAAAA\n"
+  stdout = """
+    1 of 2 variants is absent from captivity.
+    2 animals, compared at the 30 of 30 positions known in every sample.
+    Joining every variant takes 25 changes.
+
+    Site     Animals  Variants  Not in captivity  Only here
+    North          1         1                 1          1
+    Captive        1         1           captive          -
+
+    Variants
+      V1: 1 animal
+        Captive: c1
+      V2: 1 animal, absent from captivity
+        North: n1
+
+    Links
+      V1 to V2: 25 changes (A1G A2G A3G A4G A5G A6G A7G A8G A9G A10G A11G A12G A13G A14G A15G A16G A17G A18G A19G A20G A21G A22G A23G A24G A25G)
+
+    """
+  with_tool(() => {
+    expect run_command("--report", input: input) == CommandResult { stdout }
+    expect run_command("", input: input).stdout.count("\"tick\"") == 25 + 1  // One is in the key.
+  })
+}
+
 test "the picture is printed, or saved with --out" with scenarios {
   with_tool(() => {
     printed = run_command("herd.fasta").stdout

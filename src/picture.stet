@@ -85,6 +85,8 @@ fn bounds(shapes: Figure) -> (Point, Point) {
 }
 
 fn draw_line(line: Line) -> List<Html> {
+  claim result.size == 1 + line.ticks.size
+
   var parts: List<Html> = [svg.line("line", line.segment.from, line.segment.to)]
   for center in line.ticks {
     Segment { from, to } = marks.tick_at(center, line.segment)

@@ -103,11 +103,7 @@ fn drawn_nodes(picture: Str) -> Map<Text, Disc> {
 // The SVG's numbers have two decimal places.
 fn is_at(a: Point, b: Point) -> Bool { (a - b).length() < 0.03 }
 
-test "each link joins its own nodes, and its ticks can be counted" (
-  first: Animal,
-  others: List<Animal>,
-) {
-  picture = draw(Network.of(herds.survey_of(herds.herd(first, others))))
+fn expect_countable_ticks(picture: Str) {
   nodes = drawn_nodes(picture)
   for link in groups(picture, "link") {
     (a, b) = (between(link, "<title>", " to "), between(link, " to ", ":"))
@@ -126,6 +122,20 @@ test "each link joins its own nodes, and its ticks can be counted" (
       expect middles[..index].all(other => (other - middles[index]).length() > 5.9)
     }
   }
+}
+
+test "each link joins its own nodes, and its ticks can be counted" (
+  first: Animal,
+  others: List<Animal>,
+) {
+  expect_countable_ticks(draw(Network.of(herds.survey_of(herds.herd(first, others)))))
+}
+
+test "a long link has a tick for each change, and they can be counted" {
+  changes = each(21, 25, 101, 300, 1200)
+  picture = picture_of(">1|zoo\n{"A".repeat(changes)}\n>2|wild\n{"G".repeat(changes)}")
+  expect groups(picture, "link").map(link => paths(link, "tick").size) == [changes]
+  expect_countable_ticks(picture)
 }
 
 // Draws variants that have these numbers of changes from an unsampled ancestor. One is captive.
