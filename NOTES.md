@@ -30,6 +30,7 @@
    out.
 8. A variant that an animal at the site named `captive` carries never has a ring, whatever the
    options.
+9. No text runs off the picture.
 
 ## Other rules that a user would notice
 - Names of sites and of animals are matched whatever their case, the kind or number of spaces

@@ -104,6 +104,7 @@ headlines' words and numbers, a circle's size, or where a tick is.
 - Writing the SVG and the report: circles' sizes, slices and their colors, labels, the table, the
   key and the heading, with its warning that animals differ at positions left out. test/audit.py
   reads the built program's SVG back, and checks it against the input.
+- That no text runs off the picture, going by the widths of Helvetica's ASCII letters.
 - That `--out` saves all or nothing, and never replaces a FASTA file.
 
 A label moves away from the links' lines where there's room, but may lie over one in a crowd.

@@ -1,4 +1,5 @@
 import ./fasta
+import ./fonts
 
 test "a long name in capitals doesn't cover its count of animals" {
   // Chromium draws this name 400 pixels wide, from x = 22.
@@ -10,17 +11,8 @@ test "a long name in capitals doesn't cover its count of animals" {
   expect right_edge - 7.3 > 22.0 + 400.0
 }
 
-// The widths of ' ' to '~' in Helvetica and Arial, in thousandths of the font's size.
-const font_widths = [
-  278, 278, 355, 556, 556, 889, 667, 191, 333, 333, 389, 584, 278, 333, 278, 278, 556, 556, 556,
-  556, 556, 556, 556, 556, 556, 556, 278, 278, 584, 584, 584, 556, 1015, 667, 667, 722, 722, 667,
-  611, 778, 722, 278, 500, 667, 556, 833, 722, 778, 667, 778, 722, 667, 611, 722, 667, 944, 667,
-  667, 611, 278, 278, 278, 469, 556, 333, 556, 556, 500, 556, 556, 278, 556, 556, 222, 222, 500,
-  222, 833, 556, 556, 556, 556, 333, 500, 278, 556, 500, 722, 500, 500, 500, 334, 260, 334, 584,
-]
-
 test "no ASCII text is wider than its room" {
-  for index, thousandths in font_widths {
+  for index, thousandths in fonts.regular {
     text = "{Char(u8(' ' + index))}".repeat(50)
     expect text_width(text) >= 50.0 * 13.0 * F64(thousandths) / 1000.0
   }

@@ -225,6 +225,32 @@ test "a link of 25 changes lists them all, and has 25 ticks" with scenarios {
   })
 }
 
+test "the headline for absent variants doesn't mention positions left out" with scenarios {
+  input = ">c1|Captive\nAAAAAAAAAAAAAAAAAAAA\n>c2|Captive\nAAAAAAAAAANNNNNNNNNN\n>n1|North\nTAAAAAAAAACCCCCCCCCC\n"
+  stdout = """
+    1 of 2 variants is absent from captivity.
+    3 animals, compared at the 10 of 20 positions known in every sample. Animals also differ at 10 of those left out.
+    Joining every variant takes 1 change.
+
+    Site     Animals  Variants  Not in captivity  Only here
+    North          1         1                 1          1
+    Captive        2         1           captive          -
+
+    Variants
+      V1: 2 animals
+        Captive: c1, c2
+      V2: 1 animal, absent from captivity
+        North: n1
+
+    Links
+      V1 to V2: 1 change (A1T)
+
+    """
+  with_tool(() => {
+    expect run_command("--report", input: input) == CommandResult { stdout }
+  })
+}
+
 test "the picture is printed, or saved with --out" with scenarios {
   with_tool(() => {
     printed = run_command("herd.fasta").stdout

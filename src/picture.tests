@@ -1,5 +1,6 @@
 // These tests read the finished SVG, as a viewer would.
 import ./fasta
+import ./fonts
 import ./geometry { Disc }
 import ./herds { Animal }
 import ./survey { Survey }
@@ -211,6 +212,82 @@ test "each label is nearest to its own node" (first: Animal, others: List<Animal
 
 test "in a crowded picture, each label is nearest to its own node" (changes: [Changes; 30]) {
   expect_own_labels(star(changes.map(count => Int(count))))
+}
+
+// Returns the corners of the box around a text, given what follows the < of its tag.
+fn text_box(tag: Str, style: Str) -> (Point, Point) {
+  classes = between(tag, "class=\"", "\"").words().list()
+  rules = classes.filter_map(class => style.cut_text(".{class} \{").1).map(rest => rest.cut('}').0)
+  looks = rules.join(";")
+  size = if looks.contains("font-size: ") {
+    number(between(looks, "font-size: ", "px"))
+  } else {
+    number(between(style, "font: ", "px"))
+  }
+
+  widths = if looks.contains("bold") { fonts.bold } else { fonts.regular }
+  width = size * F64(between(tag, ">", "<").bytes.sum(letter => widths[letter - ' '])) / 1000.0
+  share_before = if looks.contains("anchor: end") {
+    1.0
+  } else if looks.contains("anchor: middle") {
+    0.5
+  } else {
+    0.0
+  }
+
+  anchor = vec2(number(between(tag, " x=\"", "\"")), number(between(tag, " y=\"", "\"")))
+  start = anchor - vec2(width * share_before, 0.0)
+  (start - vec2(0.0, size), start + vec2(width, size / 4.0))
+}
+
+fn expect_text_fits(picture: Str) {
+  page = between(picture, "viewBox=\"0 0 ", "\"").words().map(word => number(word))
+  style = between(picture, "<style>", "</style>")
+  var origins: List<Point> = [vec2(0.0, 0.0)]
+  for tag in picture.split('<') {
+    origin = origins[origins.size - 1]
+    if tag.starts_with("g transform") {
+      origins.push(origin + points_in(between(tag, "translate(", ")"))[0])
+    } else if tag.starts_with("g ") {
+      origins.push(origin)
+    } else if tag.starts_with("/g>") {
+      _ = origins.pop()
+    } else if tag.starts_with("text ") {
+      (low, high) = text_box(tag, style)
+      expect origin.x + low.x >= 0.0 and origin.x + high.x <= page[0]
+      expect origin.y + low.y >= 0.0 and origin.y + high.y <= page[1]
+    }
+  }
+}
+
+test "the warning about positions left out fits in a small picture" {
+  picture = picture_of("""
+    >c1|zoo
+    AAAAAAAAAAAAAAAAAAAA
+    >c2|zoo
+    AAAAAAAAAANNNNNNNNNN
+    >n1|North
+    TAAAAAAAAACCCCCCCCCC
+    """)
+  expect picture.contains("Animals also differ at 10 of those left out.</text>")
+  expect_text_fits(picture)
+}
+
+test "the longest headline fits in a small picture" {
+  left_out = each(1, 4, 20_000)
+  picture = picture_of(">1|zoo\nA{"A".repeat(left_out)}\n>2|wild\nA{"N".repeat(left_out)}")
+  expect picture.contains(" left out</text>")
+  expect_text_fits(picture)
+}
+
+test "a table of many sites, or of long names, fits in the picture" {
+  name = each("w", "WOMBAT GORGE ".repeat(12))
+  wild = List.filled_by(each(1, 40), site => ">{site}|{name}{site}\nC\n")
+  expect_text_fits(picture_of(">z|zoo\nA\n{wild.join("")}"))
+}
+
+test "no text runs off the picture" (first: Animal, others: List<Animal>) {
+  expect_text_fits(draw(Network.of(herds.survey_of(herds.herd(first, others)))))
 }
 
 test "a circle's area and slices follow its animals" {
