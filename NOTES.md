@@ -1,17 +1,15 @@
 # Notes
 
 ## Open questions about the spec
-- **What is the network's length when it has equally short alternatives?** It's taken to be the
-  length of the shortest tree that joins every variant and intermediate, so an alternative link adds
-  nothing. Adding up every drawn link would count a tie as a cost.
-- **Are equally good intermediates all kept?** No. A second one wouldn't shorten the network, so
-  only one is drawn. Ties between links are all kept.
-- **Is a gap (`-`) a known position?** It's taken as unknown, like `N`, so an insertion or a
-  deletion doesn't make a new variant, and brings no warning. The alternative is a fifth base.
-- **Does a code such as `R` mean an unread base, or an animal that has both A and G?** It's taken as
-  unread. So a G that's only in such wild animals isn't reported as missing from captivity.
-- **Should one poor sample be able to hide every difference?** As the spec says, its unknown
-  positions are left out for all. The alternative is to refuse such a sample, or leave it out.
+None. The owner has settled these:
+- The network's length is that of the shortest tree that joins every variant and intermediate, so an
+  equally short alternative link adds nothing.
+- Only one of several equally good intermediates is kept. Ties between links are all kept.
+- A gap (`-`) is unknown, like `N`, and so is a code such as `R`. So neither makes a new variant.
+- The program never refuses or leaves out a poor sample of its own accord, so long as some position
+  is known in every sample. That sample's unknown positions are left out for all.
+- The greedy search for intermediates is enough, and a huge star needs no new layout. README.md
+  keeps both limits.
 
 ## Rules that must always hold
 1. Each animal is counted in exactly one circle, in its own site's slice. Two animals share a circle
