@@ -7,17 +7,20 @@ None. The owner has settled these:
 - Only one of several equally good intermediates is kept. Ties between links are all kept.
 - A gap (`-`) is unknown, like `N`, and so is a code such as `R`. So neither makes a new variant.
 - The program never refuses or leaves out a poor sample of its own accord, so long as some position
-  is known in every sample. That sample's unknown positions are left out for all.
+  is known in every sample. That sample's unknown positions are left out for all, unless
+  `--max-unknown` sets it aside.
 - The greedy search for intermediates is enough, and a huge star needs no new layout. README.md
   keeps both limits.
 
 ## Rules that must always hold
-1. Each animal is counted in exactly one circle, in its own site's slice. Two animals share a circle
-   just when they agree at every position that's known in every sample.
+1. Each animal is either counted in exactly one circle, in its own site's slice, or reported as set
+   aside. Two kept animals share a circle just when they agree at every position that's known in
+   every kept animal. The network is the one that the kept animals alone would give.
 2. A link has one tick for each position at which its ends differ. A position that's unknown in any
-   sample is never counted. The link runs between its own two nodes, no node hides a tick,
+   kept animal is never counted. The link runs between its own two nodes, no node hides a tick,
    and no tick touches another link or its ticks.
-3. A circle has a ring just when no captive animal carries its variant.
+3. A circle has a ring just when no kept captive animal carries its variant. The ring is solid just
+   when no captive animal, kept or set aside, could carry it. Otherwise it's dashed.
 4. Everything is joined, and a link is drawn just when it's part of some shortest tree, so no
    equally short alternative is lost.
 5. An inferred intermediate is kept only if the network would be longer without it. If there are
@@ -25,18 +28,28 @@ None. The owner has settled these:
 6. An inferred intermediate never looks like a sample: it has no sample's sequence, holds no
    animals, and is never drawn as a circle or given a ring.
 7. The headline never says that every sampled variant is held in captivity when a position was left
-   out.
-8. A variant that an animal at the site named `captive` carries never has a ring, whatever the
+   out or an animal was set aside.
+8. A variant that a kept animal at the site named `captive` carries never has a ring, whatever the
    options.
 9. No text runs off the picture.
+10. With `--max-unknown N`, the positions compared are those known in every animal that has at most
+    N unknowns, and an animal is set aside just when it's unknown at one of them. If none is, the
+    output is what it would be without the option.
+11. Each row of `--reads` agrees with a run at that limit.
 
 ## Other rules that a user would notice
 - Names of sites and of animals are matched whatever their case, the kind or number of spaces
   between their words, and any invisible characters. A site is shown as first spelled.
 - A header's site follows its last `|`, so an animal's name may have bars in it.
 - An animal's name may appear only once, even at two sites, so that it's never counted twice.
-- Input with no position known in every sample is refused, since it would seem that nothing is
-  missing from captivity.
+- A run with no position to compare is refused, since it would seem that nothing is missing from
+  captivity. `--reads` still works on that input.
+- A limit below every animal's unknowns keeps no animal, so it's refused for keeping no captive one.
+  A misspelled captive site is reported ahead of that.
+- Site names are checked, spelled and colored from the whole input. The old counts cover only the
+  kept animals, and so does the warning that animals differ at positions left out.
+- Counts from 1,000 have commas, even in a circle's label and in a refusal, but not in tables. Line
+  numbers, the positions in changes and names such as `V1000` aren't counts, and have none.
 - Animals are said to differ at a position that's left out when no one base fits them all. So `A`
   differs from `Y` (C or T), but not from `R` (A or G), `N` or a gap.
 - Sequences may be wrapped, spaced or in lower case. Other characters, such as `U` and `.`, are
