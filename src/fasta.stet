@@ -34,8 +34,10 @@ pub fn Error.message(self) -> Text {
     :repeated_animal(line, first_line) => "line {line}: this animal is also on line {first_line}"
     :bad_letter(line, letter) => "line {line}: '{letter}' isn't a DNA letter"
     :no_sequence(line) => "line {line}: this animal has no sequence"
-    :unaligned(line, size, width) =>
-      "line {line}: the sequences aren't aligned: this has length {size}, and the first has {width}"
+    :unaligned(line, size, width) => {
+      lengths = "this has length {size.with_commas()}, and the first has {width.with_commas()}"
+      "line {line}: the sequences aren't aligned: {lengths}"
+    }
   }
 }
 

@@ -19,6 +19,9 @@ expect parse(">a|x\n>b|x\nA") fails :no_sequence(1)
 expect parse(">a|x\nA\n>b|x") fails :no_sequence(3)
 expect parse(">a|x\nACG\n>b|x\nAC") fails :unaligned(3, 2, 3)
 
+expect Error.unaligned(1001, 1000, 16500).message()
+  == "line 1001: the sequences aren't aligned: this has length 1,000, and the first has 16,500"
+
 test "a sequence may have just the bases, IUPAC's codes, gaps and blanks" {
   for code in 0..256 {
     letter = Char(u8(code))

@@ -128,7 +128,7 @@ fn labels_of(network: Network, discs: [Disc], lines: [Line]) -> List<Label>? {
   for node, disc in discs {
     var text = network.name(node)
     if network.survey.variants.get(node) is some(variant) and variant.animals.size > 1 {
-      text.add(" ({variant.animals.size})")
+      text.add(" ({variant.animals.size.with_commas()})")
     }
 
     label = try marks.place_label(text, disc, discs[..node] + discs[node + 1..], segments, taken)

@@ -338,3 +338,9 @@ test "the legend ranks the sites, each beside the color of its slices" {
   expect fills[1..4] == [fills[6], fills[5], fills[4]]
   expect Set.of(fills[1..4]).size == 3
 }
+
+test "a circle's count has commas from 1,000, but the table's doesn't" {
+  picture = picture_of(List.filled_by(1000, animal => ">{animal}|zoo\nA\n").join(""))
+  expect picture.contains(">V1 (1,000)</text>") and picture.contains("<title>V1: 1,000 animals")
+  expect picture.contains(">1000</text>")
+}

@@ -17,14 +17,19 @@ pub fn headline(survey: Survey) -> Text {
   absent = survey.variants.count(variant => survey.is_absent_from_captivity(variant))
   if absent > 0 {
     verb = if absent == 1 { "is" } else { "are" }
-    return "{absent} of {survey.variants.size} variants {verb} absent from captivity"
+    return "{share(absent, survey.variants.size, "variant")} {verb} absent from captivity"
   }
 
   left_out = survey.alignment.width - survey.known.size
   if left_out == 0 { return all_clear }
-  share = "{left_out.with_commas()} of {survey.alignment.width.with_commas()} positions"
+  positions = share(left_out, survey.alignment.width, "position")
   verb = if left_out == 1 { "was" } else { "were" }
-  "Captivity holds every variant found, but {share} {verb} left out"
+  "Captivity holds every variant found, but {positions} {verb} left out"
+}
+
+// As in "3 of 1,200 animals".
+fn share(part: Int, whole: Int, noun: Str) -> Text {
+  "{part.with_commas()} of {whole.with_noun(noun)}"
 }
 
 spec fn is_fully_read(alignment: Alignment) -> Bool {
@@ -35,11 +40,11 @@ spec fn is_fully_read(alignment: Alignment) -> Bool {
 
 pub fn coverage(survey: Survey) -> Text {
   animals = survey.alignment.samples.size.with_noun("animal", "animals")
-  positions = survey.alignment.width.with_noun("position", "positions")
-  compared = "{animals}, compared at the {survey.known.size} of {positions} known in every sample."
+  positions = share(survey.known.size, survey.alignment.width, "position")
+  compared = "{animals}, compared at the {positions} known in every sample."
   hidden = survey.hidden_differences()
   if hidden == 0 { return compared }
-  "{compared} Animals also differ at {hidden} of those left out."
+  "{compared} Animals also differ at {hidden.with_commas()} of those left out."
 }
 
 // Returns a heading row, and then a row for each of `survey.holdings()`.

@@ -171,3 +171,19 @@ test "a name can't send control characters to a terminal" {
   survey = Survey.of(fasta.parse(">a\u{1b}[2J|zoo\nA\n>b|x\u{1b}[2J\ry\nC"), ["zoo"])
   expect text(Network.of(survey)).bytes.all(byte => byte >= ' ' or byte == '\n')
 }
+
+test "counts from 1,000 have commas in sentences, and none in the table" {
+  // Each wild animal spells its number in binary, and the last 1,000 positions are left out.
+  var input = ">z|zoo\n{"G".repeat(1100)}{"Y".repeat(1000)}\n"
+  for animal in 0..1000 {
+    number = animal.to_radix(2, 10).replace("0", "A").replace("1", "C")
+    input.add(">{animal}|wild\n{number}{"A".repeat(2090)}\n")
+  }
+
+  survey = Survey.of(fasta.parse(input), ["zoo"])
+  expect headline(survey) == "1,000 of 1,001 variants are absent from captivity"
+  expect coverage(survey)
+    == "1,001 animals, compared at the 1,100 of 2,100 positions known in every sample."
+      + " Animals also differ at 1,000 of those left out."
+  expect rows(survey)[0] == "wild 1000 1000 1000 1000"
+}

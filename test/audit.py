@@ -346,8 +346,8 @@ def audit(fasta):
     absent = len(with_class(body, "ring"))
     as_sampled = shortest_length([pair for pair in pairs if sampled.issuperset(pair[1:])])
     assert length < as_sampled
-    assert heading[0].text == f"{absent} of {len(sampled)} variants are absent from captivity"
-    assert heading[1].text.startswith(f"{len(samples):,} animals, compared at the {len(known)} of")
+    assert heading[0].text == f"{absent:,} of {len(sampled):,} variants are absent from captivity"
+    assert heading[1].text.startswith(f"{len(samples):,} animals, compared at the {len(known):,} of")
     assert heading[2].text == (
         f"Joining every variant takes {length:,} changes with {len(inferred)} inferred"
         f" intermediates, and {as_sampled:,} without."
