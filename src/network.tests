@@ -1,5 +1,7 @@
+import ./fasta
 import ./herds { Animal }
 import ./model
+import ./patchy { Read }
 
 test "the order of the input doesn't change the network" (first: Animal, others: List<Animal>) {
   animals = herds.herd(first, others)
@@ -20,4 +22,21 @@ test "the lengths and the links are the model's" (first: Animal, others: [Animal
         == Int(model.shortest_length(nodes, forced: (a, b)) == network.length)
     }
   }
+}
+
+test "the network is the one that the kept animals alone give" (
+  first: [Read; 5],
+  others: List<Read>,
+) {
+  (animals, limit) = (patchy.herd(first, others), each(0..=4))
+  kept = patchy.at_limit(animals, limit)?.kept else return
+  limited = Network.of(Survey.of(fasta.parse(patchy.fasta_of(animals)), ["zoo"], limit))
+
+  captive_names = kept.filter(animal => animal.is_captive()).map(animal => copy animal.site.name)
+  alone = Network.of(Survey.of(fasta.parse(patchy.fasta_of(kept)), captive_names))
+  expect limited.nodes == alone.nodes and limited.links == alone.links
+  expect limited.survey.known == alone.survey.known
+  expect limited.survey.hidden_differences() == alone.survey.hidden_differences()
+  expect limited.survey.variants.map(variant => variant.animals.map(animal => animals[animal]))
+    == alone.survey.variants.map(variant => variant.animals.map(animal => kept[animal]))
 }

@@ -4,50 +4,42 @@ part proofs/survey
 import ./fasta { Alignment }
 import ./names
 import ./sites { Sites, always_captive }
-import ./variants { Variant, counts_each_once, is_grouping, known_positions, letters_at }
+import ./variants {
+  Limit, Variant, counts_each_once, is_definite, is_grouping, is_within, known_positions,
+  letters_at,
+}
 
+// `alignment` and `sites` cover the whole input, and `variants` only the animals that are kept.
 pub type Survey {
   pub readonly alignment: Alignment,
+  limit: Limit?,
   pub readonly known: List<Size>,  // the positions that are compared
   pub readonly variants: List<Variant>,
+  pub readonly set_aside: List<Size>,  // the other animals, in the input's order
   pub readonly sites: Sites,
 }
-  claim @known == known_positions(@alignment)
+  claim @known == known_positions(@alignment, @limit)
   claim @sites.of_animal.size == @alignment.samples.size
   claim @variants.size > 0 and every variant in @variants { variant.sequence.size == @known.size }
-  claim counts_each_once(@variants, @alignment.samples.size)
+  claim counts_each_once(@variants, @set_aside, @alignment.samples.size)
   claim every animal, sample in @alignment.samples {
     if names.key(sample.site) == names.key("captive") { @sites.is_captive(animal) }
   }
 
-pub type Error = no_known_positions | no_such_site(Text)
+pub type Error = no_known_positions | no_such_site(Text) | no_captive_kept
 
 pub fn Error.message(self) -> Text {
   match self {
     :no_known_positions => "no position is known in every sample, so there's nothing to compare"
     :no_such_site(name) => "no sample is from \"{name}\": name each captive site with --captive"
+    :no_captive_kept => "every captive animal would be set aside"
   }
 }
 
 // `captive_names` are in addition to the site named "captive", which is needed if there are none.
-pub fn Survey.of(alignment: Alignment, captive_names: [Text]) -> Survey {
-  claim fails
-    == (known_positions(alignment).is_empty()
-      or (captive_names.is_empty()
-        and not Sites.of(alignment.samples, captive_names).has("captive"))
-      or any name in captive_names { not Sites.of(alignment.samples, captive_names).has(name) })
-  claim if succeeds {
-    result.alignment == alignment
-      and result.sites == Sites.of(alignment.samples, captive_names)
-      and result.known == known_positions(alignment)
-      and is_grouping(
-        result.variants,
-        alignment.samples.map(sample => letters_at(sample, result.known)),
-      )
-  }
-
-  known = known_positions(alignment)
-  if known.is_empty() { fail Error.no_known_positions }
+pub fn checked_sites(alignment: Alignment, captive_names: [Text]) -> Sites {
+  claim fails == lacks_a_captive_site(Sites.of(alignment.samples, captive_names), captive_names)
+  claim if succeeds { result == Sites.of(alignment.samples, captive_names) }
 
   // A misspelled captive site would count as wild, and its variants would seem to be missing.
   sites = Sites.of(alignment.samples, captive_names)
@@ -59,8 +51,49 @@ pub fn Survey.of(alignment: Alignment, captive_names: [Text]) -> Survey {
     fail Error.no_such_site(name)
   }
 
-  sequences = alignment.samples.map(sample => letters_at(sample, known))
-  Survey { alignment, known, variants: variants.group(sequences), sites }
+  sites
+}
+
+spec fn lacks_a_captive_site(sites: Sites, captive_names: [Text]) -> Bool {
+  (captive_names.is_empty() and not sites.has("captive"))
+    or any name in captive_names { not sites.has(name) }
+}
+
+// With no limit, every animal is kept.
+pub fn Survey.of(alignment: Alignment, captive_names: [Text], limit: Limit? = none) -> Survey {
+  claim fails
+    == (known_positions(alignment, limit).is_empty()
+      or lacks_a_captive_site(Sites.of(alignment.samples, captive_names), captive_names)
+      or (limit is not none and every animal, sample in alignment.samples {
+        not (Sites.of(alignment.samples, captive_names).is_captive(animal)
+          and is_definite(letters_at(sample, known_positions(alignment, limit))))
+      }))
+
+  claim if succeeds {
+    result.alignment == alignment
+      and result.sites == Sites.of(alignment.samples, captive_names)
+      and result.known == known_positions(alignment, limit)
+      and is_grouping(
+        result.variants,
+        result.set_aside,
+        alignment.samples.map(sample => letters_at(sample, result.known)),
+      )
+  }
+
+  claim if succeeds {
+    every animal in result.set_aside { not is_within(alignment.samples[animal], limit) }
+  }
+
+  known = known_positions(alignment, limit)
+  if known.is_empty() { fail Error.no_known_positions }
+
+  sites = checked_sites(alignment, captive_names)
+  (found, set_aside) = variants.group(alignment.samples.map(sample => letters_at(sample, known)))
+  if not found.any(variant => variant.animals.any(animal => sites.is_captive(animal))) {
+    fail Error.no_captive_kept
+  }
+
+  Survey { alignment, limit, known, variants: found, set_aside, sites }
 }
 
 pub fn Survey.is_absent_from_captivity(self, variant: Variant) -> Bool {
@@ -69,14 +102,17 @@ pub fn Survey.is_absent_from_captivity(self, variant: Variant) -> Bool {
   not variant.animals.any(animal => @sites.is_captive(animal))
 }
 
+pub fn Survey.kept_count(self) -> Int { @alignment.samples.size - @set_aside.size }
+
 // What one site holds. `absent` counts its variants that captivity lacks, and `only_here` those of
-// them that no other site has.
+// them that no other site has. `animals` doesn't include those that are set aside.
 pub data Holding {
   site: Size,
   animals: Int = 0,
   variants: Int = 0,
   absent: Int = 0,
   only_here: Int = 0,
+  set_aside: Int = 0,
 }
 
 // The wild sites come first, led by those that have the most to add to captivity.
@@ -88,7 +124,7 @@ pub fn Survey.holdings(self) -> List<Holding> {
   }
 
   claim every holding in result {
-    holding.animals == @sites.of_animal.count(site => site == holding.site)
+    holding.animals + holding.set_aside == @sites.of_animal.count(site => site == holding.site)
   }
 
   claim every later in 0..result.size {
@@ -97,7 +133,9 @@ pub fn Survey.holdings(self) -> List<Holding> {
 
   claim every holding in result { @is_modest(holding) }
 
-  var holdings = List.filled_by(@sites.list.size, site => Holding { site })
+  set_aside = @sites.shares(@set_aside)
+  var holdings =
+    List.filled_by(@sites.list.size, site => Holding { site, set_aside: set_aside[site] })
   for done, variant in @variants {
     invariant holdings.size == @sites.list.size
     invariant every site, holding in holdings {
@@ -129,7 +167,8 @@ pub fn Survey.holdings(self) -> List<Holding> {
   }
 
   prove every holding in holdings {
-    holding.animals == @sites.of_animal.count(site => site == holding.site) and @is_modest(holding)
+    holding.animals + holding.set_aside == @sites.of_animal.count(site => site == holding.site)
+      and @is_modest(holding)
   } by {
     whole_tally(self, holding)
   }
@@ -144,6 +183,7 @@ pub fn Survey.holdings(self) -> List<Holding> {
 spec fn Survey.is_tally(self, holding: Holding, among: [Variant]) -> Bool {
   site = holding.site
   holding.animals == among.sum(variant => variant.animals.count(animal => @is_from(animal, site)))
+    and holding.set_aside == @set_aside.count(animal => @is_from(animal, site))
     and holding.variants == among.count(variant => @is_held_at(variant, site))
     and holding.absent == among.count(variant => @is_held_at(variant, site) and @is_wild(variant))
     and holding.only_here == among.count(variant => {
@@ -183,12 +223,13 @@ spec fn Survey.outranks(self, a: Holding, b: Holding) -> Bool {
   names.sort_key(site_a.name) < names.sort_key(site_b.name)
 }
 
-// Counts the positions that were left out although no one base fits every animal there. Variety
-// at those is missing from the network, so the user should hear of them.
+// Counts the positions that were left out although no one base fits every kept animal there.
+// Variety at those is missing from the network, so the user should hear of them.
 pub fn Survey.hidden_differences(self) -> Int {
+  kept = @variants.flat_map(variant => variant.animals)
   var count = 0
   for position in 0..@alignment.width {
-    letters = @alignment.samples.map(sample => sample.letters[position])
+    letters = kept.map(animal => @alignment.samples[animal].letters[position])
     could_match = "ACGT".bytes.any(base => letters.all(letter => variants.could_be(letter, base)))
     if not could_match and not letters.all(variants.is_base) { count += 1 }
   }

@@ -1,6 +1,7 @@
 import unicode
 import ./fasta
 import ./herds { Animal }
+import ./patchy { Read }
 
 fn survey_of(text: Str) -> Survey { Survey.of(fasta.parse(text), ["x"]) }
 
@@ -148,4 +149,38 @@ test "names that read the same are one animal" (a: Spelling, b: Spelling) {
 test "a name that can't be seen is no name" (choice: Choice) {
   name = unseen[choice]
   expect fasta.parse(each(">a|{name}\nA", ">{name}|x\nA")) fails :bad_header(1)
+}
+
+fn survey_at(limit: Limit, text: Str) -> Survey { Survey.of(fasta.parse(text), ["zoo"], limit) }
+
+test "an animal over the limit is kept if it costs nothing" {
+  survey = survey_at(1, ">a|zoo\nNCGT\n>b|x\nACGN\n>c|x\nNCGN\n>d|x\nNNGT")
+  expect survey.known == [1, 2] and survey.set_aside == [3]
+}
+
+expect survey_at(1, ">a|zoo\nANN\n>b|x\nACG") fails :no_captive_kept
+expect survey_at(0, ">a|zoo\nAN\n>b|x\nAN") fails :no_captive_kept
+expect survey_at(1, ">a|zoo\nAN\n>b|x\nNA") fails :no_known_positions
+expect survey_at(0, ">a|captive\nAN\n>b|x\nAA") fails :no_such_site("zoo")
+
+// Only the animal that's set aside differs at the position that's left out.
+expect survey_at(1, ">a|zoo\nAAN\n>b|x\nAAC\n>c|x\nNNG").hidden_differences() == 0
+
+test "a limit keeps the model's animals and positions" (first: [Read; 5], others: List<Read>) {
+  animals = patchy.herd(first, others)
+  (input, limit) = (patchy.fasta_of(animals), each(0..=4))
+  expected = patchy.at_limit(animals, limit) else {
+    expect survey_at(limit, input) fails :no_captive_kept | :no_known_positions
+    return
+  }
+
+  survey = survey_at(limit, input)
+  expect survey.known.map(position => Int(position)) == expected.compared
+  expect survey.set_aside.map(animal => animals[animal]) == expected.set_aside
+  expect survey.kept_count() == expected.kept.size
+  for holding in survey.holdings() {
+    name = survey.sites.list[holding.site].name
+    expect holding.animals == expected.kept.count(animal => animal.site.name == name)
+    expect holding.set_aside == expected.set_aside.count(animal => animal.site.name == name)
+  }
 }

@@ -4,6 +4,7 @@ part of survey
 // What one variant of `size` animals adds to a site that has `share` of them.
 spec fn has_added(before: Holding, after: Holding, share: Int, size: Int, is_absent: Bool) -> Bool {
   after.site == before.site
+    and after.set_aside == before.set_aside
     and after.animals == before.animals + share
     and after.variants == before.variants + Int(share > 0)
     and after.absent == before.absent + Int(share > 0 and is_absent)
@@ -29,7 +30,8 @@ proof fn tally_grows(
 
 proof fn whole_tally(survey: Survey, holding: Holding) {
   require holding.site < survey.sites.list.size, survey.is_tally(holding, survey.variants)
-  claim holding.animals == survey.sites.of_animal.count(site => site == holding.site)
+  claim holding.animals + holding.set_aside
+    == survey.sites.of_animal.count(site => site == holding.site)
   claim survey.is_modest(holding)
 
   counts_up_to(survey, holding.site, survey.sites.of_animal.size)
@@ -38,6 +40,8 @@ proof fn whole_tally(survey: Survey, holding: Holding) {
       == variant.animals.count(animal => survey.is_from(animal, holding.site))
   }
 
+  prove count_below(survey, survey.set_aside, holding.site, survey.sites.of_animal.size)
+    == holding.set_aside
   held_needs_an_animal(survey, survey.variants, holding.site)
 }
 
@@ -54,6 +58,7 @@ spec fn count_below(survey: Survey, animals: [Size], site: Int, end: Int) -> Int
 proof fn counts_up_to(survey: Survey, site: Int, end: Int) {
   require 0 <= end <= survey.sites.of_animal.size
   claim survey.variants.sum(variant => count_below(survey, variant.animals, site, end))
+      + count_below(survey, survey.set_aside, site, end)
     == survey.sites.of_animal[..end].count(each => each == site)
 
   if end > 0 {
