@@ -42,3 +42,22 @@ pub fn at_limit(animals: [Animal], limit: Int) -> Outcome? {
   if compared.is_empty() or not kept.any(animal => animal.is_captive()) { return none }
   Outcome { compared, kept, set_aside: animals.filter(animal => not kept.has(animal)) }
 }
+
+table allowed(letter: u8) -> Str {
+  'A'  => "A"
+  'G'  => "G"
+  'R'  => "AG"
+  'Y'  => "CT"
+  else => "ACGT"
+}
+
+// Whether `animal` could have the variant of `carrier`, which is kept.
+pub fn Outcome.fits(self, animal: Animal, carrier: Animal) -> Bool {
+  @compared.all(at => allowed(animal.letters[at]).bytes.has(carrier.letters[at]))
+}
+
+// Returns the carriers of V1, then those of V2, and so on.
+pub fn Outcome.variants(self) -> List<List<Animal>> {
+  groups = @kept.group_by(animal => @compared.map(at => animal.letters[at]))
+  groups.keys().sorted().sorted_by(key => -groups[key].size).map(key => groups[key])
+}

@@ -36,14 +36,15 @@ pub fn draw(network: Network) -> Text {
 
 fn heading(network: Network) -> Panel {
   title = report.headline(network.survey)
-  (coverage, length) = (report.coverage(network.survey), report.length(network))
-  parts: List<Html> = [
-    svg.text("title", vec2(0.0, 18.0), title),
-    svg.text("note", vec2(0.0, 42.0), coverage),
-    svg.text("note", vec2(0.0, 60.0), length),
-  ]
-  notes_width = max(legend.text_width(coverage), legend.text_width(length))
-  Panel { parts, size: vec2(max(1.7 * legend.text_width(title), notes_width), 64.0) }
+  var parts: List<Html> = [svg.text("title", vec2(0.0, 18.0), title)]
+  var width = 1.7 * legend.text_width(title), baseline = 24.0
+  for note in report.notes(network) {
+    baseline += 18.0
+    parts.push(svg.text("note", vec2(0.0, baseline), note))
+    width = max(width, legend.text_width(note))
+  }
+
+  Panel { parts, size: vec2(width, baseline + 4.0) }
 }
 
 fn draw_network(network: Network, shapes: Figure, site_colors: [Color]) -> Panel {

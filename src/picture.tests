@@ -344,3 +344,34 @@ test "a circle's count has commas from 1,000, but the table's doesn't" {
   expect picture.contains(">V1 (1,000)</text>") and picture.contains("<title>V1: 1,000 animals")
   expect picture.contains(">1000</text>")
 }
+
+fn picture_at(limit: Int, text: Str) -> Text {
+  draw(Network.of(Survey.of(fasta.parse(text), ["zoo"], limit)))
+}
+
+test "the heading and the table say what was set aside, and fit in the picture" {
+  picture = picture_at(1, ">1|East\nNNC\n>2|West\nNAA\n>3|zoo\nAAA")
+  expect between(picture, "<title>", "</title>")
+    == "Captivity holds every variant found, but 1 of 3 positions was left out"
+      + " and 1 of 3 animals was set aside"
+  notes = picture.split_text("\"note\"").map(piece => copy between(piece, ">", "<"))
+  expect notes[2..] == [
+    "Joining every variant takes 0 changes.",
+    "Set aside: 1 of 3 animals, 1 fitting no variant.",
+  ]
+
+  cells = picture.split_text(" cell\"").map(piece => copy between(piece, ">", "<"))
+  expect cells[1..].join(" ") == "East West zoo 0 1 1 0 1 1 0 0 captive 0 0 - 1 0 0"
+  expect picture.contains(">Set aside</text>")
+  expect_text_fits(picture)
+}
+
+test "setting a site's animals aside changes no site's color" {
+  input = ">1|East\nNA\n>2|West\nAA\n>3|zoo\nAA"
+  [whole, limited] = [picture_of(input), picture_at(0, input)].map(picture => {
+    picture.split_text("\"slice\" fill=").map(piece => copy piece.first_bytes(9))
+  }) else panic("there are two")
+
+  // The three swatches come first, and then the one circle's slices, which lose East's.
+  expect limited[1..] == whole[1..4] + whole[5..]
+}

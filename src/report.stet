@@ -3,8 +3,10 @@ import printf
 import unicode
 import ./fasta { Alignment }
 import ./network { Network }
+import ./sites { Sites }
 import ./spanning { Link }
 import ./survey { Survey }
+import ./variants { unknowns }
 
 const all_clear = "Every sampled variant is held in captivity"
 
@@ -13,6 +15,7 @@ pub fn headline(survey: Survey) -> Text {
   claim (result == all_clear)
     == (is_fully_read(survey.alignment)
       and every variant in survey.variants { not survey.is_absent_from_captivity(variant) })
+  claim if not survey.set_aside.is_empty() { result != all_clear }
 
   absent = survey.variants.count(variant => survey.is_absent_from_captivity(variant))
   if absent > 0 {
@@ -21,10 +24,25 @@ pub fn headline(survey: Survey) -> Text {
   }
 
   left_out = survey.alignment.width - survey.known.size
-  if left_out == 0 { return all_clear }
-  positions = share(left_out, survey.alignment.width, "position")
-  verb = if left_out == 1 { "was" } else { "were" }
-  "Captivity holds every variant found, but {positions} {verb} left out"
+  set_aside = survey.set_aside.size
+  if left_out == 0 and set_aside == 0 { return all_clear }
+
+  var doubts = List<Text>()
+  if left_out > 0 {
+    positions = share(left_out, survey.alignment.width, "position")
+    doubts.push("{positions} {was_or_were(left_out)} left out")
+  }
+
+  if set_aside > 0 {
+    animals = share(set_aside, survey.alignment.samples.size, "animal")
+    doubts.push("{animals} {was_or_were(set_aside)} set aside")
+  }
+
+  "Captivity holds every variant found, but {doubts.join(" and ")}"
+}
+
+fn was_or_were(count: Int) -> Str {
+  if count == 1 { "was" } else { "were" }
 }
 
 // As in "3 of 1,200 animals".
@@ -39,7 +57,7 @@ spec fn is_fully_read(alignment: Alignment) -> Bool {
 }
 
 pub fn coverage(survey: Survey) -> Text {
-  animals = survey.alignment.samples.size.with_noun("animal", "animals")
+  animals = survey.kept_count().with_noun("animal", "animals")
   positions = share(survey.known.size, survey.alignment.width, "position")
   compared = "{animals}, compared at the {positions} known in every sample."
   hidden = survey.hidden_differences()
@@ -50,6 +68,7 @@ pub fn coverage(survey: Survey) -> Text {
 // Returns a heading row, and then a row for each of `survey.holdings()`.
 pub fn site_table(survey: Survey) -> List<List<Text>> {
   var rows: List<List<Text>> = [["Site", "Animals", "Variants", "Not in captivity", "Only here"]]
+  if not survey.set_aside.is_empty() { rows[0].push("Set aside") }
   for holding in survey.holdings() {
     site = survey.sites.list[holding.site]
     missing: List<Text> = if site.is_captive {
@@ -59,7 +78,9 @@ pub fn site_table(survey: Survey) -> List<List<Text>> {
     }
 
     name = printf.replace_control_chars(site.name)
-    rows.push([name, "{holding.animals}", "{holding.variants}", missing[0], missing[1]])
+    var row: List<Text> = [name, "{holding.animals}", "{holding.variants}", missing[0], missing[1]]
+    if not survey.set_aside.is_empty() { row.push("{holding.set_aside}") }
+    rows.push(row)
   }
 
   rows
@@ -100,10 +121,51 @@ pub fn length(network: Network) -> Text {
   "{total} with {inferred}, and {network.length_as_sampled.with_commas()} without."
 }
 
+// Returns the lines that go under the headline.
+pub fn notes(network: Network) -> List<Text> {
+  survey = network.survey
+  var lines: List<Text> = [coverage(survey), length(network)]
+  if not survey.set_aside.is_empty() { lines.push(count_set_aside(survey)) }
+  lines
+}
+
+fn count_set_aside(survey: Survey) -> Text {
+  total = "Set aside: {share(survey.set_aside.size, survey.alignment.samples.size, "animal")}"
+  misfits = survey.set_aside.count(animal => {
+    not survey.variants.any(variant => survey.fits(animal, variant))
+  })
+
+  if misfits == 0 { "{total}." } else { "{total}, {misfits.with_commas()} fitting no variant." }
+}
+
+// Puts those with the most unknowns first. Ties keep their order.
+pub fn poorest_first(alignment: Alignment, animals: [Size]) -> List<Size> {
+  counts = alignment.samples.map(unknowns)
+  animals.sorted_by(animal => -counts[animal])
+}
+
+pub fn describe_read(alignment: Alignment, sites: Sites, animal: Size) -> Text {
+  sample = alignment.samples[animal]
+  site = sites.list[sites.of_animal[animal]]
+  count = unknowns(sample).with_commas()
+  printf.replace_control_chars("{sample.animal} ({site.name}): {count} unknown")
+}
+
+fn describe_set_aside(network: Network, animal: Size) -> Text {
+  survey = network.survey
+  var names = List<Text>()
+  for index, variant in survey.variants {
+    if survey.fits(animal, variant) { names.push(network.name(index)) }
+  }
+
+  fitted = if names.is_empty() { "no variant" } else { names.join(", ") }
+  "{describe_read(survey.alignment, survey.sites, animal)}, fits {fitted}"
+}
+
 pub fn text(network: Network) -> Text {
   survey = network.survey
-  var out = "{headline(survey)}.\n{coverage(survey)}\n{length(network)}\n\n"
-  out.add(unicode.format_table(site_table(survey), [:left, :right, :right, :right, :right]))
+  var out = "{headline(survey)}.\n{notes(network).join("\n")}\n\n"
+  out.add(unicode.format_table(site_table(survey), [:left, :right, :right, :right, :right, :right]))
 
   out.add("\nVariants\n")
   for index in 0..survey.variants.size {
@@ -112,6 +174,11 @@ pub fn text(network: Network) -> Text {
 
   if not network.links.is_empty() { out.add("\nLinks\n") }
   for link in network.links { out.add("  {describe_link(network, link)}\n") }
+
+  if not survey.set_aside.is_empty() { out.add("\nSet aside\n") }
+  for animal in poorest_first(survey.alignment, survey.set_aside) {
+    out.add("  {describe_set_aside(network, animal)}\n")
+  }
 
   out
 }

@@ -1,5 +1,6 @@
 import ./fasta
 import ./herds { Animal }
+import ./patchy { Read }
 
 fn rows(survey: Survey) -> List<Text> { site_table(survey)[1..].map(row => row.join(" ")) }
 
@@ -186,4 +187,59 @@ test "counts from 1,000 have commas in sentences, and none in the table" {
     == "1,001 animals, compared at the 1,100 of 2,100 positions known in every sample."
       + " Animals also differ at 1,000 of those left out."
   expect rows(survey)[0] == "wild 1000 1000 1000 1000"
+}
+
+fn report_at(limit: Int, input: Str) -> Text {
+  text(Network.of(Survey.of(fasta.parse(input), ["zoo"], limit)))
+}
+
+test "the report counts and lists the animals that are set aside" (
+  first: [Read; 5],
+  others: List<Read>,
+) {
+  (animals, limit) = (patchy.herd(first, others), each(0..=4))
+  outcome = patchy.at_limit(animals, limit) else return
+  var expected = List<Text>(), misfits = 0
+  for count in reverse 0..=4 {
+    for animal in outcome.set_aside.filter(poor => poor.unknowns() == count) {
+      var names = List<Text>()
+      for rank, group in outcome.variants() {
+        if outcome.fits(animal, group[0]) { names.push("V{rank + 1}") }
+      }
+
+      misfits += Int(names.is_empty())
+      fitted = if names.is_empty() { "no variant" } else { names.join(", ") }
+      expected.push("  {animal.name} ({animal.site.name}): {count} unknown, fits {fitted}")
+    }
+  }
+
+  report = report_at(limit, patchy.fasta_of(animals))
+  expect section(report, "Set aside") == expected
+  if expected.is_empty() {
+    expect not report.contains("aside")
+  } else {
+    ending = if misfits > 0 { ", {misfits} fitting no variant." } else { "." }
+    expect report.lines()[3] == "Set aside: {expected.size} of {animals.size} animals{ending}"
+  }
+}
+
+test "counts of what's set aside have commas, except in the table" {
+  poor = List.filled_by(1000, animal => ">{animal}|wild\n{"Y".repeat(1200)}\n")
+  report = report_at(0, ">z|zoo\n{"A".repeat(1200)}\n{poor.join("")}")
+  lines = report.lines()
+  expect lines[0]
+    == "Captivity holds every variant found, but 1,000 of 1,001 animals were set aside."
+  expect lines[3] == "Set aside: 1,000 of 1,001 animals, 1,000 fitting no variant."
+  expect lines[6].words().list() == ["wild", "0", "0", "0", "0", "1000"]
+  expect lines.last() == "  999 (wild): 1,200 unknown, fits no variant"
+}
+
+test "a site is spelled as in its first sample, even if that's set aside" {
+  report = report_at(0, ">a|NORTH\nN\n>b|north\nA\n>c|zoo\nA")
+  expect report.contains("    NORTH: b\n") and not report.contains("north")
+}
+
+test "an animal that's set aside can't send control characters either" {
+  report = report_at(0, ">z|zoo\nA\n>w|x\nC\n>a\u{1b}[2J|zoo\nN\n>b|x\u{1b}[2J\ry\nN")
+  expect report.bytes.all(byte => byte >= ' ' or byte == '\n')
 }

@@ -102,6 +102,16 @@ pub fn Survey.is_absent_from_captivity(self, variant: Variant) -> Bool {
   not variant.animals.any(animal => @sites.is_captive(animal))
 }
 
+// Whether the animal could carry the variant, going by its letters at the compared positions.
+pub fn Survey.fits(self, animal: Size, variant: Variant) -> Bool {
+  letters = @alignment.samples[animal].letters
+  for index, position in @known {
+    if not variants.could_be(letters[position], variant.sequence[index]) { return false }
+  }
+
+  true
+}
+
 pub fn Survey.kept_count(self) -> Int { @alignment.samples.size - @set_aside.size }
 
 // What one site holds. `absent` counts its variants that captivity lacks, and `only_here` those of

@@ -184,3 +184,13 @@ test "a limit keeps the model's animals and positions" (first: [Read; 5], others
     expect holding.set_aside == expected.set_aside.count(animal => animal.site.name == name)
   }
 }
+
+test "an animal that's set aside fits the bases that its letter allows" {
+  herd = ">a|zoo\nAA\n>c|zoo\nCA\n>g|zoo\nGA\n>t|zoo\nTA\n"
+  for (letter, bases) in List.filled_by(15, i => (code_for(i + 1), i + 1))
+      + [('-', 15), ('?', 15)] {
+    survey = survey_at(0, "{herd}>poor|x\n{letter}N")
+    expect survey.variants.map(variant => survey.fits(4, variant))
+      == [1, 2, 4, 8].map(bit => (bases & bit) != 0)
+  }
+}
