@@ -5,14 +5,19 @@ import ./marks { Label }
 import ./names
 import ./network { Network }
 import ./spacing
+import ./survey { Survey }
+import ./variants { Variant }
 
 // Sizes are in pixels.
 pub const ring_offset = 4.5  // from a circle's edge to the middle of its ring
 const ring_room = 6.0
 pub const diamond_radius = 5.5
 
+// A ring is dashed if a captive animal that was set aside may hold the variant.
+pub type Ring = solid | dashed
+
 // `shares` has the number of animals from each site.
-pub type Shape = circle(radius: F64, shares: List<Size>, has_ring: Bool) | diamond
+pub type Shape = circle(radius: F64, shares: List<Size>, ring: Ring?) | diamond
 
 // `disc` covers the shape and its ring.
 pub data Node { shape: Shape, disc: Disc }
@@ -35,9 +40,15 @@ pub fn Figure.of(network: Network) -> Figure {
   claim every index, variant in network.survey.variants {
     every animal in variant.animals {
       if names.key(network.survey.alignment.samples[animal].site) == names.key("captive") {
-        result.nodes[index].shape is :circle(_, _, false)
+        result.nodes[index].shape is :circle(_, _, none)
       }
     }
+  }
+
+  // Nor is a variant shown as surely missing while any captive animal at all could have it.
+  claim every index, variant in network.survey.variants {
+    (result.nodes[index].shape is :circle(_, _, some(:solid)))
+      == no_captive_could_carry(network.survey, variant)
   }
 
   unit_radius = radius_of_one_animal(network)
@@ -59,9 +70,16 @@ pub fn Figure.of(network: Network) -> Figure {
 // A variant is a circle of its own animals, ringed if none is captive. Nothing else is a circle.
 spec fn shows(shape: Shape, network: Network, node: Int) -> Bool {
   variant = network.survey.variants.get(node) else return shape is :diamond
-  :circle(_, shares, has_ring) = shape else return false
+  :circle(_, shares, ring) = shape else return false
   network.survey.sites.are_shares(shares, variant.animals)
-    and has_ring == network.survey.is_absent_from_captivity(variant)
+    and (ring is not none) == network.survey.is_absent_from_captivity(variant)
+    and (ring is some(:solid)) == no_captive_could_carry(network.survey, variant)
+}
+
+spec fn no_captive_could_carry(survey: Survey, variant: Variant) -> Bool {
+  every animal in 0..survey.alignment.samples.size {
+    not (survey.sites.is_captive(animal) and survey.could_carry(animal, variant))
+  }
 }
 
 spec fn runs_between(line: Line, a: Disc, b: Disc) -> Bool {
@@ -75,8 +93,18 @@ fn shape_of(network: Network, node: Size, unit_radius: F64) -> Shape {
   :circle(
     unit_radius * F64(variant.animals.size).sqrt(),
     network.survey.sites.shares(variant.animals),
-    network.survey.is_absent_from_captivity(variant),
+    ring_of(network.survey, node),
   )
+}
+
+fn ring_of(survey: Survey, index: Size) -> Ring? {
+  require index < survey.variants.size
+  claim (result is not none) == survey.is_absent_from_captivity(survey.variants[index])
+  claim (result is some(:solid)) == no_captive_could_carry(survey, survey.variants[index])
+
+  variant = survey.variants[index]
+  if not survey.is_absent_from_captivity(variant) { return none }
+  if survey.possible_holders(variant).is_empty() { :solid } else { :dashed }
 }
 
 // A circle's area is in proportion to its animals. One animal's shrinks if a variant is very
@@ -88,7 +116,7 @@ fn radius_of_one_animal(network: Network) -> F64 {
 
 fn outer_radius(shape: Shape) -> F64 {
   match shape {
-    :circle(radius, _, has_ring) => if has_ring { radius + ring_room } else { radius }
+    :circle(radius, _, ring) => if ring is none { radius } else { radius + ring_room }
     :diamond => diamond_radius
   }
 }

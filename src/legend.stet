@@ -3,7 +3,7 @@ import colors { Color }
 import markup
 import unicode
 import vectors { vec2 }
-import ./figure { diamond_radius, ring_offset }
+import ./figure { Figure, Ring, diamond_radius, ring_offset }
 import ./geometry { Point }
 import ./marks { tick_length }
 import ./report
@@ -28,9 +28,17 @@ fn letter_width(letter: Char) -> F64 {
   7.6 * F64(unicode.char_width(letter))
 }
 
-pub fn draw(survey: Survey, site_colors: [Color], unit_radius: F64) -> Panel {
+// `radius` is that of the circle inside the ring.
+pub fn draw_ring(ring: Ring, center: Point, radius: F64) -> Html {
+  match ring {
+    :solid => svg.circle("ring", center, radius + ring_offset)
+    :dashed => svg.dashed_circle("ring", center, radius + ring_offset)
+  }
+}
+
+pub fn draw(survey: Survey, site_colors: [Color], shapes: Figure) -> Panel {
   sites = site_table(survey, site_colors)
-  symbols = key(unit_radius)
+  symbols = key(shapes)
   key_top = sites.size.y + 26.0
   Panel {
     parts: sites.parts + [svg.moved(vec2(0.0, key_top), symbols.parts)],
@@ -65,13 +73,13 @@ fn site_table(survey: Survey, site_colors: [Color]) -> Panel {
 }
 
 // The symbols are centered on the origin.
-fn key(unit_radius: F64) -> Panel {
+fn key(shapes: Figure) -> Panel {
   origin = vec2(0.0, 0.0)
   (along, across) = (vec2(15.0, 0.0), vec2(0.0, tick_length / 2.0))
-  one_animal = svg.circle("example", origin, unit_radius)
-  ring = svg.circle("ring", origin, unit_radius + ring_offset)
+  one_animal = svg.circle("example", origin, shapes.unit_radius)
+  ring = draw_ring(:solid, origin, shapes.unit_radius)
   tick: List<Html> = [svg.line("line", -along, along), svg.line("tick", -across, across)]
-  entries: List<(List<Html>, Text)> = [
+  var entries: List<(List<Html>, Text)> = [
     ([one_animal], "A variant in one animal. Area shows the count."),
     ([ring, one_animal], "A variant that no captive animal has"),
     (
@@ -80,6 +88,11 @@ fn key(unit_radius: F64) -> Panel {
     ),
     (tick, "One position at which a link's ends differ"),
   ]
+
+  if shapes.nodes.any(node => node.shape is :circle(_, _, some(:dashed))) {
+    dashed = draw_ring(:dashed, origin, shapes.unit_radius)
+    entries.insert(2, ([dashed, one_animal], "Absent, but a captive animal set aside may have it"))
+  }
 
   var parts = List<Html>()
   for index, (symbol, meaning) in entries {

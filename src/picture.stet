@@ -2,7 +2,7 @@
 import colors { Color }
 import markup
 import vectors { vec2 }
-import ./figure { Figure, Line, Node, diamond_radius, ring_offset }
+import ./figure { Figure, Line, Node, diamond_radius }
 import ./geometry { Point, Segment }
 import ./legend { Panel }
 import ./marks
@@ -17,7 +17,7 @@ pub fn draw(network: Network) -> Text {
   shapes = Figure.of(network)
   site_colors = palette.of(network.survey.sites.list)
   top = heading(network)
-  side = legend.draw(network.survey, site_colors, shapes.unit_radius)
+  side = legend.draw(network.survey, site_colors, shapes)
   body = draw_network(network, shapes, site_colors)
 
   // The legend is on the left, so that it's in view when a large picture is first opened.
@@ -99,11 +99,11 @@ fn draw_line(line: Line) -> List<Html> {
 
 fn draw_node(node: Node, site_colors: [Color]) -> List<Html> {
   center = node.disc.center
-  :circle(radius, shares, has_ring) =
+  :circle(radius, shares, ring) =
     node.shape else return [svg.diamond("diamond", center, diamond_radius)]
 
   var parts = List<Html>(), drawn = 0
-  if has_ring { parts.push(svg.circle("ring", center, radius + ring_offset)) }
+  if ring is some(kind) { parts.push(legend.draw_ring(kind, center, radius)) }
   total = F64(shares.sum())
   for site, share in shares {
     if share == 0 { continue }

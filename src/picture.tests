@@ -3,6 +3,7 @@ import ./fasta
 import ./fonts
 import ./geometry { Disc }
 import ./herds { Animal }
+import ./patchy { Read }
 import ./survey { Survey }
 
 fn picture_of(text: Str) -> Text { draw(Network.of(Survey.of(fasta.parse(text), ["zoo"]))) }
@@ -296,7 +297,7 @@ test "a circle's area and slices follow its animals" {
     == ["22.00", "11.00"]
 
   node = Node {
-    shape: :circle(10.0, [1, 0, 3], false),
+    shape: :circle(10.0, [1, 0, 3], none),
     disc: Disc { center: vec2(20.0, 20.0), radius: 10.0 },
   }
 
@@ -374,4 +375,44 @@ test "setting a site's animals aside changes no site's color" {
 
   // The three swatches come first, and then the one circle's slices, which lose East's.
   expect limited[1..] == whole[1..4] + whole[5..]
+}
+
+test "a ring is solid just when no captive animal could carry its variant" (
+  first: [Read; 5],
+  others: List<Read>,
+) {
+  (animals, limit) = (patchy.herd(first, others), each(0..=4))
+  outcome = patchy.at_limit(animals, limit) else return
+  picture = picture_at(limit, patchy.fasta_of(animals))
+  circles = groups(picture, "variant")
+  expect circles.size == outcome.variants().size
+  for rank, carriers in outcome.variants() {
+    is_absent = not carriers.any(animal => animal.is_captive())
+    holders = animals.filter(animal => animal.is_captive() and outcome.fits(animal, carriers[0]))
+    is_doubtful = is_absent and not holders.is_empty()
+    expect circles[rank].count("\"ring\"") == Int(is_absent)
+    expect circles[rank].count("stroke-dasharray") == Int(is_doubtful)
+
+    var summary = "V{rank + 1}: {carriers.size.with_noun("animal")}"
+    if is_absent { summary.add(", absent from captivity") }
+    if is_doubtful {
+      summary.add(", but may be held by {holders.map(one => one.name).join(", ")}")
+    }
+
+    expect between(circles[rank], "<title>", "\n") == summary
+  }
+
+  expect picture.contains("set aside may have it</text>")
+    == circles.any(circle => circle.contains("stroke-dasharray"))
+  expect_text_fits(picture)
+}
+
+test "the key explains a dashed ring" {
+  picture = picture_at(0, ">z|zoo\nA\n>b|zoo\nM\n>a|zoo\nY\n>c|x\nC\n>g|x\nG\n>n|x\nN")
+  [_, doubtful, missing] = groups(picture, "variant") else panic("there are three variants")
+  expect doubtful.contains("but may be held by b, a\n") and doubtful.contains("stroke-dasharray")
+  expect missing.contains("\"ring\"") and not missing.contains("stroke-dasharray")
+
+  meaning = between(picture, "stroke-dasharray", "</text>")
+  expect meaning.ends_with(">Absent, but a captive animal set aside may have it")
 }

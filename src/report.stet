@@ -6,7 +6,7 @@ import ./network { Network }
 import ./sites { Sites }
 import ./spanning { Link }
 import ./survey { Survey }
-import ./variants { unknowns }
+import ./variants { Variant, unknowns }
 
 const all_clear = "Every sampled variant is held in captivity"
 
@@ -90,15 +90,21 @@ pub fn site_table(survey: Survey) -> List<List<Text>> {
 pub fn describe_variant(network: Network, index: Size) -> List<Text> {
   survey = network.survey
   variant = survey.variants[index]
-  status = if survey.is_absent_from_captivity(variant) { ", absent from captivity" } else { "" }
   count = variant.animals.size.with_noun("animal", "animals")
-  var lines: List<Text> = ["{network.name(index)}: {count}{status}"]
+  var lines: List<Text> = ["{network.name(index)}: {count}{status(survey, variant)}"]
   for site, animals in variant.animals.group_by(animal => survey.sites.of_animal[animal]) {
     names = animals.map(animal => survey.alignment.samples[animal].animal).join(", ")
     lines.push(printf.replace_control_chars("  {survey.sites.list[site].name}: {names}"))
   }
 
   lines
+}
+
+fn status(survey: Survey, variant: Variant) -> Text {
+  if not survey.is_absent_from_captivity(variant) { return "" }
+  holders = survey.possible_holders(variant).map(animal => survey.alignment.samples[animal].animal)
+  if holders.is_empty() { return ", absent from captivity" }
+  ", absent from captivity, but may be held by {printf.replace_control_chars(holders.join(", "))}"
 }
 
 // Lists each change as biologists write it, so A12G is an A that's a G at the link's other end, at

@@ -104,12 +104,33 @@ pub fn Survey.is_absent_from_captivity(self, variant: Variant) -> Bool {
 
 // Whether the animal could carry the variant, going by its letters at the compared positions.
 pub fn Survey.fits(self, animal: Size, variant: Variant) -> Bool {
+  claim result == @could_carry(animal, variant)
+
   letters = @alignment.samples[animal].letters
   for index, position in @known {
     if not variants.could_be(letters[position], variant.sequence[index]) { return false }
   }
 
   true
+}
+
+pub spec fn Survey.could_carry(self, animal: Int, variant: Variant) -> Bool {
+  sample = @alignment.samples.get(animal) else return false
+  every index, position in @known {
+    sample.letters.get(position) is some(letter)
+      and variant.sequence.get(index) is some(base)
+      and variants.could_be(letter, base)
+  }
+}
+
+// Returns the captive animals that are set aside and fit the variant, in the input's order.
+pub fn Survey.possible_holders(self, variant: Variant) -> List<Size> {
+  claim every animal in 0..@alignment.samples.size {
+    result.has(animal)
+      == (@set_aside.has(animal) and @sites.is_captive(animal) and @could_carry(animal, variant))
+  }
+
+  @set_aside.filter(animal => @sites.is_captive(animal) and @fits(animal, variant))
 }
 
 pub fn Survey.kept_count(self) -> Int { @alignment.samples.size - @set_aside.size }

@@ -40,6 +40,13 @@ pub fn circle(class: Str, center: Point, radius: F64) -> Html {
   "<circle class=\"{class}\" cx=\"{number(center.x)}\" cy=\"{number(center.y)}\" r=\"{number(radius)}\"/>"
 }
 
+// The dashes are about 5 pixels long, and a whole number of them goes around.
+pub fn dashed_circle(class: Str, center: Point, radius: F64) -> Html {
+  period = tau * radius / (tau * radius / 9.0).round()
+  dashes = "{number(0.6 * period)} {number(0.4 * period)}"
+  "<circle class=\"{class}\" cx=\"{number(center.x)}\" cy=\"{number(center.y)}\" r=\"{number(radius)}\" stroke-dasharray=\"{dashes}\"/>"
+}
+
 pub fn diamond(class: Str, center: Point, radius: F64) -> Html {
   corners = List.filled_by(4, corner => pair(center + direction(F64(corner) * tau / 4.0) * radius))
   "<polygon class=\"{class}\" points=\"{corners.join(" ")}\"/>"
