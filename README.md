@@ -7,7 +7,7 @@ the network, and draws the result as SVG.
 - A **circle** is a variant. Its area shows the number of animals, and its slices their sites.
   Captive sites are gray.
 - A **red ring** marks a variant that no captive animal has. A table ranks the wild sites by how
-  many of those they hold.
+  many of those they hold. The ring is **dashed** if a captive animal that was set aside may have it.
 - A **tick** is one position at which a link's ends differ. Loops are equally short alternatives.
 - A **hollow diamond** is an inferred intermediate.
 
@@ -29,7 +29,8 @@ example, whose data is made up:
     ACGTTNCG
 
 A position is left out for every animal if any has `N`, `?`, `-` or another IUPAC ambiguity code
-there. The picture says how many positions were compared, and whether animals differ at the others.
+there, unless you [set that animal aside](#poor-reads). The picture says how many positions were
+compared, and whether animals differ at the others.
 The headline says "Every sampled variant is held in captivity" only if none is absent and no
 position was left out. If none is absent but some positions were left out, it says how many:
 
@@ -40,6 +41,7 @@ position was left out. If none is absent but some positions were left out, it sa
 | `-c`, `--captive SITE` | A captive site, besides any named `captive`. Repeat it for several |
 | `-o`, `--out FILE` | Save the result instead of printing it |
 | `--report` | Write text instead of a picture: the sites, each variant's animals and each link's changes |
+| `--max-unknown N` | Set aside the animals with more than N unknowns, unless they cost no position |
 
 A site named `captive`, in any case, is always captive, and `--captive` names more. With that option
 the input needn't have a site named `captive`. Without it, an input with no such site is refused. So
@@ -51,6 +53,24 @@ if the output can't be written. 200 variants take about a second, and 2,000 abou
 
 The search for intermediates is greedy, so a still shorter network may exist. A node with hundreds
 of links can make a picture that's too large to read, so use `--report` for those.
+
+## Poor reads
+
+One poor read hides variety in every animal. An animal's *unknowns* are its positions without A, C,
+G or T. `--max-unknown N`, for a whole number from 0, compares the positions that are known in every
+animal with at most N unknowns. It keeps each animal that's known at all of those, even one over the
+limit, and sets the others aside. It's refused, with exit code 1, if no captive animal is kept.
+
+If no animal is set aside, the output is the same as without the option. Otherwise the counts,
+circles, ticks and rings cover only the kept animals, and:
+
+- The heading and a last column of the table count the animals that were set aside, and the headline
+  never gives the all-clear.
+- The report ends with a list of them, most unknowns first, with the variants that each *fits*: those
+  whose base its letter allows at every compared position. `R` allows A or G, and `N`, `?` and a gap
+  allow anything. One that fits no variant has variety that the network doesn't show.
+- An absent variant that a set-aside captive animal fits still counts as absent. But its ring is
+  dashed, and its line ends as in `absent from captivity, but may be held by c2, c3`.
 
 ## What's proved
 

@@ -7,21 +7,29 @@ import ./network { Network }
 import ./picture
 import ./report
 import ./survey { Survey }
+import ./variants { Limit }
 
 // Draws a network of DNA variants as SVG, with rings around those that captivity lacks. It reads
 // aligned sequences from a FASTA FILE, or from standard input. Each header is >ANIMAL|SITE.
 // A site named "captive" is always captive, and --captive names more. Without that option, the
 // input has to have a site named "captive". With it, it needn't, but any name that's given to it
 // and has no samples is refused, "captive" included.
+// An animal's unknowns are its positions without A, C, G or T. --max-unknown N compares the
+// positions that are known in every animal with at most N unknowns. It keeps each animal that's
+// known at all of those, even one over the limit, and sets the others aside.
 data Options {
   file: cli.FileOrDash?,
   captive: List<Text>,  // a captive site, besides any named "captive"
   out: cli.File?,       // save to this file, and print nothing
   report: Bool,         // write a text report in place of the picture
+  max_unknown: Limit?,  // set aside reads with over N unknowns, if they cost positions
 }
 
 Options is cli.Cli {
-  file as "FILE", captive as "-c --captive SITE", out as "-o --out FILE"
+  file as "FILE",
+  captive as "-c --captive SITE",
+  out as "-o --out FILE",
+  max_unknown as "--max-unknown N"
 }
 
 // The ways that a run can fail. Each holds the message for the user.
@@ -65,7 +73,10 @@ fn run(options: Options) {
   out = options.out?.path()
   if out is some(path) { refuse_to_overwrite(path) }
 
-  surveyed = Survey.of(alignment, options.captive) catch e { fail Failure.bad_data(e.message()) }
+  surveyed = Survey.of(alignment, options.captive, options.max_unknown) catch e {
+    fail Failure.bad_data(e.message())
+  }
+
   joined = Network.of(surveyed)
   output = if options.report { report.text(joined) } else { picture.draw(joined) }
   io.save_or_print(out, add => add(output)) catch e {

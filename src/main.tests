@@ -1,5 +1,6 @@
 // These tests run the real main on a simulated machine.
 import server/scenarios { CommandResult, run_command }
+import ./patchy { Read }
 
 const herd = """
   >n1|North
@@ -344,6 +345,161 @@ test "damaged input is drawn or refused, and never crashes" (position: u8, new_b
       expect outcome.stdout.ends_with("</svg>\n") and outcome.stderr == ""
     } else {
       expect outcome.exit_code == 1 and outcome.stdout == "" and outcome.stderr.count("\n") == 1
+    }
+  })
+}
+
+test "animals that are set aside are reported, with the variants that they fit" with scenarios {
+  input = ">c1|Captive\nACGTACGT\n>c2|Captive\nACGTACNN\n>c3|Captive\nACGT??RW\n>n1|North\nACGTACGT\n>n2|North\nACGTACGA\n>s1|South\nACGTACCT\n>s2|South\nTCGTACGT\n>e1|East\nGCGTAC--\n"
+  stdout = """
+    3 of 4 variants are absent from captivity.
+    5 animals, compared at the 8 of 8 positions known in every sample.
+    Joining every variant takes 3 changes.
+    Set aside: 3 of 8 animals, 1 fitting no variant.
+
+    Site     Animals  Variants  Not in captivity  Only here  Set aside
+    South          2         2                 2          2          0
+    North          2         2                 1          1          0
+    East           0         0                 0          0          1
+    Captive        1         1           captive          -          2
+
+    Variants
+      V1: 2 animals
+        Captive: c1
+        North: n1
+      V2: 1 animal, absent from captivity, but may be held by c2
+        South: s1
+      V3: 1 animal, absent from captivity, but may be held by c2, c3
+        North: n2
+      V4: 1 animal, absent from captivity
+        South: s2
+
+    Links
+      V1 to V2: 1 change (G7C)
+      V1 to V3: 1 change (T8A)
+      V1 to V4: 1 change (A1T)
+
+    Set aside
+      c3 (Captive): 4 unknown, fits V1, V3
+      c2 (Captive): 2 unknown, fits V1, V2, V3
+      e1 (East): 2 unknown, fits no variant
+
+    """
+  with_tool(() => {
+    expect run_command("--report --max-unknown 0", input: input) == CommandResult { stdout }
+  })
+}
+
+test "an animal over the limit is kept if it costs no position" with scenarios {
+  input = ">c1|Captive\nNNGTACGT\n>n1|North\nACGTACNN\n>n2|North\nNNGAACGN\n"
+  stdout = """
+    1 of 2 variants is absent from captivity.
+    3 animals, compared at the 4 of 8 positions known in every sample.
+    Joining every variant takes 1 change.
+
+    Site     Animals  Variants  Not in captivity  Only here
+    North          2         2                 1          1
+    Captive        1         1           captive          -
+
+    Variants
+      V1: 2 animals
+        Captive: c1
+        North: n1
+      V2: 1 animal, absent from captivity
+        North: n2
+
+    Links
+      V1 to V2: 1 change (T4A)
+
+    """
+  with_tool(() => {
+    expect run_command("--report --max-unknown 2", input: input) == CommandResult { stdout }
+  })
+}
+
+test "an animal that's set aside brings no all-clear" with scenarios {
+  input = ">c1|Captive\nACGT\n>n1|North\nACGT\n>n2|North\nACRT\n"
+  stdout = """
+    Captivity holds every variant found, but 1 of 3 animals was set aside.
+    2 animals, compared at the 4 of 4 positions known in every sample.
+    Joining every variant takes 0 changes.
+    Set aside: 1 of 3 animals.
+
+    Site     Animals  Variants  Not in captivity  Only here  Set aside
+    North          1         1                 0          0          1
+    Captive        1         1           captive          -          0
+
+    Variants
+      V1: 2 animals
+        Captive: c1
+        North: n1
+
+    Set aside
+      n2 (North): 1 unknown, fits V1
+
+    """
+  with_tool(() => {
+    expect run_command("--report --max-unknown 0", input: input) == CommandResult { stdout }
+  })
+}
+
+test "the headline gives both the positions left out and the animals set aside" with scenarios {
+  input = ">z1|Zoo\nACGTACGN\n>p1|Park\nNNNNNNNN\n>n1|North\nACGTACGT\n>n2|North\nYCGTAC-T\n"
+  stdout = """
+    Captivity holds every variant found, but 1 of 8 positions was left out and 2 of 4 animals were set aside.
+    2 animals, compared at the 7 of 8 positions known in every sample.
+    Joining every variant takes 0 changes.
+    Set aside: 2 of 4 animals, 1 fitting no variant.
+
+    Site   Animals  Variants  Not in captivity  Only here  Set aside
+    North        1         1                 0          0          1
+    Park         0         0           captive          -          1
+    Zoo          1         1           captive          -          0
+
+    Variants
+      V1: 2 animals
+        Zoo: z1
+        North: n1
+
+    Set aside
+      p1 (Park): 8 unknown, fits V1
+      n2 (North): 2 unknown, fits no variant
+
+    """
+  with_tool(() => {
+    expect run_command("--report -c zoo -c park --max-unknown 1", input: input)
+      == CommandResult { stdout }
+  })
+}
+
+test "a limit that keeps no captive animal is refused" with scenarios {
+  with_tool(() => {
+    expect run_command("--report --max-unknown 1", input: ">c1|Captive\nACNN\n>n1|North\nACGT\n")
+      == refusal(1, "every captive animal would be set aside")
+  })
+}
+
+test "a limit has to be a whole number from 0" with scenarios {
+  with_tool(() => {
+    outcome =
+      run_command("herd.fasta --max-unknown{each("", "=", " -1", " 1.5", " two", " 1,000", " 5%")}")
+    expect outcome.exit_code == 2 and outcome.stdout == ""
+    expect outcome.stderr.contains("--max-unknown")
+  })
+}
+
+test "a limit that sets no animal aside changes nothing" (first: [Read; 5], others: List<Read>)
+    with scenarios {
+  animals = patchy.herd(first, others)
+  input = patchy.fasta_of(animals)
+  with_tool(() => {
+    for limit in [0, 1, 2, 3, 4, Int.max_value()] {
+      outcome = patchy.at_limit(animals, limit) else continue
+      if not outcome.set_aside.is_empty() { continue }
+      for options in ["-c zoo", "-c zoo --report"] {
+        limited = run_command("{options} --max-unknown {limit}", input: input)
+        expect limited.exit_code == 0 and limited == run_command(options, input: input)
+      }
     }
   })
 }
