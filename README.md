@@ -42,6 +42,7 @@ position was left out. If none is absent but some positions were left out, it sa
 | `-o`, `--out FILE` | Save the result instead of printing it |
 | `--report` | Write text instead of a picture: the sites, each variant's animals and each link's changes |
 | `--max-unknown N` | Set aside the animals with more than N unknowns, unless they cost no position |
+| `--reads` | Write text instead of a picture: what each limit would yield, and who has unknowns |
 
 A site named `captive`, in any case, is always captive, and `--captive` names more. With that option
 the input needn't have a site named `captive`. Without it, an input with no such site is refused. So
@@ -71,6 +72,21 @@ circles, ticks and rings cover only the kept animals, and:
   allow anything. One that fits no variant has variety that the network doesn't show.
 - An absent variant that a set-aside captive animal fits still counts as absent. But its ring is
   dashed, and its line ends as in `absent from captivity, but may be held by c2, c3`.
+
+To help choose N, `--reads` has a row for each number of unknowns that some animal has, with what a
+run at that limit would give, or `-` if it would be refused. Then it lists the animals with unknowns:
+
+    Limit  Animals  Positions  Variants  Not in captivity
+        0        5          8         4                 3
+        1        6          7         3                 2
+        8        -          -         -                 -
+
+    Reads
+      e1 (East): 8 unknown
+      n3 (North): 1 unknown
+
+It works even if no position is known in every sample, whereas any other run that has no position to
+compare is refused. It takes `--captive` and `--out`, but not `--report` or `--max-unknown`.
 
 ## What's proved
 

@@ -5,6 +5,7 @@ import system
 import ./fasta
 import ./network { Network }
 import ./picture
+import ./reads
 import ./report
 import ./survey { Survey }
 import ./variants { Limit }
@@ -16,14 +17,18 @@ import ./variants { Limit }
 // and has no samples is refused, "captive" included.
 // An animal's unknowns are its positions without A, C, G or T. --max-unknown N compares the
 // positions that are known in every animal with at most N unknowns. It keeps each animal that's
-// known at all of those, even one over the limit, and sets the others aside.
+// known at all of those, even one over the limit, and sets the others aside. To help choose N,
+// --reads shows what each limit would yield, and lists the animals that have unknowns.
 data Options {
   file: cli.FileOrDash?,
   captive: List<Text>,  // a captive site, besides any named "captive"
   out: cli.File?,       // save to this file, and print nothing
   report: Bool,         // write a text report in place of the picture
   max_unknown: Limit?,  // set aside reads with over N unknowns, if they cost positions
+  reads: Bool,          // write what each limit would yield, in place of the picture
 }
+  where not (reads and (report or max_unknown is not none)),
+    "--reads can't be used with --report or --max-unknown"
 
 Options is cli.Cli {
   file as "FILE",
@@ -64,6 +69,12 @@ fn refuse_to_overwrite(out: Path) {
   }
 }
 
+fn describe(alignment: fasta.Alignment, options: Options) -> Text {
+  if options.reads { return reads.text(alignment, options.captive) }
+  joined = Network.of(Survey.of(alignment, options.captive, options.max_unknown))
+  if options.report { report.text(joined) } else { picture.draw(joined) }
+}
+
 fn run(options: Options) {
   input = io.reader_or_stdin(options.file?.path()).read_all() catch e {
     fail Failure.read_failed("{e}")
@@ -73,12 +84,7 @@ fn run(options: Options) {
   out = options.out?.path()
   if out is some(path) { refuse_to_overwrite(path) }
 
-  surveyed = Survey.of(alignment, options.captive, options.max_unknown) catch e {
-    fail Failure.bad_data(e.message())
-  }
-
-  joined = Network.of(surveyed)
-  output = if options.report { report.text(joined) } else { picture.draw(joined) }
+  output = describe(alignment, options) catch e { fail Failure.bad_data(e.message()) }
   io.save_or_print(out, add => add(output)) catch e {
     fail Failure.write_failed("couldn't write the output: {e}")
   }

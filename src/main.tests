@@ -475,7 +475,7 @@ test "the headline gives both the positions left out and the animals set aside" 
 test "a limit that keeps no captive animal is refused" with scenarios {
   with_tool(() => {
     expect run_command("--report --max-unknown 1", input: ">c1|Captive\nACNN\n>n1|North\nACGT\n")
-      == refusal(1, "every captive animal would be set aside")
+      == refusal(1, "every captive animal would be set aside: use --reads to choose a higher limit")
   })
 }
 
@@ -501,5 +501,91 @@ test "a limit that sets no animal aside changes nothing" (first: [Read; 5], othe
         expect limited.exit_code == 0 and limited == run_command(options, input: input)
       }
     }
+  })
+}
+
+const poorly_read = ">c1|Captive\nACGTACGT\n>c2|Captive\nNNGTACGT\n>n1|North\nACGTACGT\n>n2|North\nACGTACGA\n>n3|North\nACGAACGN\n>s1|South\nTCGTACGT\n>s2|South\n--GTACGT\n>s3|South\nACGTACGC\n>e1|East\nNNNNNNNN\n"
+
+test "--reads shows what each limit yields, and names the poor reads" with scenarios {
+  stdout = """
+    Limit  Animals  Positions  Variants  Not in captivity
+        0        5          8         4                 3
+        1        6          7         3                 2
+        2        8          5         2                 1
+        8        -          -         -                 -
+
+    Reads
+      e1 (East): 8 unknown
+      c2 (Captive): 2 unknown
+      s2 (South): 2 unknown
+      n3 (North): 1 unknown
+
+    """
+  with_tool(() => {
+    expect run_command("--reads", input: poorly_read) == CommandResult { stdout }
+  })
+}
+
+test "a run with nothing to compare suggests --reads" with scenarios {
+  with_tool(() => {
+    outcome = run_command(each("", "--report", "--max-unknown 8"), input: poorly_read)
+    expect outcome == refusal(
+      1,
+      "no position is known in every sample, so there's nothing to compare:"
+        + " use --reads to choose a limit for --max-unknown",
+    )
+  })
+}
+
+test "--reads can't be used with a limit or a report" with scenarios {
+  options = each("--max-unknown 1", "--max-unknown 0", "--report")
+  with_tool(() => {
+    outcome = run_command("--reads {options}", input: ">c1|Captive\nACGT\n>n1|North\nACGT\n")
+    expect outcome.exit_code == 2 and outcome.stdout == ""
+    expect outcome.stderr.contains("--reads can't be used with")
+  })
+}
+
+test "--reads refuses other mistakes, even if no limit leaves a position" with scenarios {
+  with_tool(() => {
+    expect run_command("--reads", input: ">a|x\nAZ") == refusal(1, "line 2: 'Z' isn't a DNA letter")
+    expect run_command("--reads", input: ">a|x\nN")
+      == refusal(1, "no sample is from \"captive\": name each captive site with --captive")
+    expect run_command("--reads -c Nort", input: poorly_read)
+      == refusal(1, "no sample is from \"Nort\": name each captive site with --captive")
+  })
+}
+
+test "--out works with --reads and --max-unknown, and still spares the input" with scenarios {
+  command = "herd.fasta {each("--reads", "--max-unknown 0")}"
+  with_tool(() => {
+    expect run_command("{command} -o result") == CommandResult {}
+    expect scenarios.read_file("result") == run_command(command).stdout
+    expect run_command("{command} -o herd.fasta").exit_code == 3
+    expect scenarios.read_file("herd.fasta") == herd
+  })
+}
+
+// Returns what a report shows: its animals, positions, variants and absent variants.
+fn counts_in(report: Str) -> Text {
+  words = report.lines()[1].words().list()
+  circles = report.lines().filter(line => line.starts_with("  V") and line.contains(" animal"))
+  "{words[0]} {words[5]} {circles.size} {circles.count(line => line.contains("absent"))}"
+}
+
+test "each row of --reads agrees with a run at that limit" (first: [Read; 5], others: List<Read>)
+    with scenarios {
+  animals = patchy.herd(first, others)
+  input = patchy.fasta_of(animals)
+  limits = [0, 1, 2, 3, 4].filter(limit => animals.any(animal => animal.unknowns() == limit))
+  with_tool(() => {
+    expected = limits.map(limit => {
+      outcome = run_command("-c zoo --report --max-unknown {limit}", input: input)
+      if outcome.exit_code == 1 { "{limit} - - - -" } else { "{limit} {counts_in(outcome.stdout)}" }
+    })
+
+    printed = run_command("-c zoo --reads", input: input).stdout
+    rows = printed.cut_text("\n\n").0.lines()
+    expect rows[1..].map(row => row.words().list().join(" ")) == expected
   })
 }

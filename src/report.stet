@@ -17,7 +17,7 @@ pub fn headline(survey: Survey) -> Text {
       and every variant in survey.variants { not survey.is_absent_from_captivity(variant) })
   claim if not survey.set_aside.is_empty() { result != all_clear }
 
-  absent = survey.variants.count(variant => survey.is_absent_from_captivity(variant))
+  absent = survey.absent_count()
   if absent > 0 {
     verb = if absent == 1 { "is" } else { "are" }
     return "{share(absent, survey.variants.size, "variant")} {verb} absent from captivity"

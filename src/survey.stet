@@ -30,9 +30,10 @@ pub type Error = no_known_positions | no_such_site(Text) | no_captive_kept
 
 pub fn Error.message(self) -> Text {
   match self {
-    :no_known_positions => "no position is known in every sample, so there's nothing to compare"
+    :no_known_positions => "no position is known in every sample, so there's nothing to compare: use --reads to choose a limit for --max-unknown"
     :no_such_site(name) => "no sample is from \"{name}\": name each captive site with --captive"
-    :no_captive_kept => "every captive animal would be set aside"
+    :no_captive_kept =>
+      "every captive animal would be set aside: use --reads to choose a higher limit"
   }
 }
 
@@ -134,6 +135,10 @@ pub fn Survey.possible_holders(self, variant: Variant) -> List<Size> {
 }
 
 pub fn Survey.kept_count(self) -> Int { @alignment.samples.size - @set_aside.size }
+
+pub fn Survey.absent_count(self) -> Int {
+  @variants.count(variant => @is_absent_from_captivity(variant))
+}
 
 // What one site holds. `absent` counts its variants that captivity lacks, and `only_here` those of
 // them that no other site has. `animals` doesn't include those that are set aside.

@@ -6,6 +6,8 @@ printf '>a|North\nACGT\n>b|captive\nACGA\n' > in.fasta
 "$PROGRAM" in.fasta --report | grep -q '2 animals'
 "$PROGRAM" --help | grep -q usage
 "$PROGRAM" --help | grep -q '"captive" is always captive'
+"$PROGRAM" --help | grep -q -e '--max-unknown N compares'
+"$PROGRAM" --help | grep -q -e '--reads shows'
 
 "$PROGRAM" in.fasta -o saved.svg
 "$PROGRAM" < in.fasta | cmp - saved.svg

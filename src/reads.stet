@@ -1,0 +1,44 @@
+// The text of --reads: what each limit on unknowns would yield, and which animals have unknowns.
+import unicode
+import ./fasta { Alignment }
+import ./report
+import ./survey { Survey, checked_sites }
+import ./variants { Limit, unknowns }
+
+// This makes the survey that a run at the limit would, so that the two can't disagree.
+fn row(alignment: Alignment, captive_names: [Text], limit: Limit) -> List<Text> {
+  surveyed = Survey.of(alignment, captive_names, limit) catch :no_known_positions
+      | :no_captive_kept {
+    return ["{limit}", "-", "-", "-", "-"]
+  }
+
+  counts = [
+    limit,
+    surveyed.kept_count(),
+    surveyed.known.size,
+    surveyed.variants.size,
+    surveyed.absent_count(),
+  ]
+  counts.map(count => "{count}")
+}
+
+pub fn text(alignment: Alignment, captive_names: [Text]) -> Text {
+  sites = checked_sites(alignment, captive_names)
+  var limits = Set<Size>(), poor = List<Size>()
+  for animal, sample in alignment.samples {
+    count = unknowns(sample)
+    limits.add(count)
+    if count > 0 { poor.push(animal) }
+  }
+
+  var rows: List<List<Text>> = [["Limit", "Animals", "Positions", "Variants", "Not in captivity"]]
+  for limit in limits.keys().sorted() { rows.push(row(alignment, captive_names, limit)) }
+  var out = unicode.format_table(rows, [:right; 5])
+
+  if not poor.is_empty() { out.add("\nReads\n") }
+  for animal in report.poorest_first(alignment, poor) {
+    out.add("  {report.describe_read(alignment, sites, animal)}\n")
+  }
+
+  out
+}

@@ -1,0 +1,28 @@
+import ./fasta
+
+fn text_for(input: Str) -> Text { text(fasta.parse(input), ["zoo"]) }
+
+test "with no unknowns, there's one row and no list of reads" {
+  expect text_for(">a|zoo\nAC\n>b|x\nAG") == """
+    Limit  Animals  Positions  Variants  Not in captivity
+        0        2          2         2                 1
+
+    """
+}
+
+test "the list has commas and each site's first spelling, and the table has no commas" {
+  expect text_for(">a|ZOO\n{"A".repeat(2500)}\n>b|zoo\n{"AANNR".repeat(500)}") == """
+    Limit  Animals  Positions  Variants  Not in captivity
+        0        1       2500         1                 0
+     1500        2       1000         1                 0
+
+    Reads
+      b (ZOO): 1,500 unknown
+
+    """
+}
+
+test "a name can't send control characters to a terminal" {
+  printed = text_for(">z|zoo\nA\n>b\u{1b}[2J|x\u{1b}[2J\ry\nN")
+  expect printed.bytes.all(byte => byte >= ' ' or byte == '\n')
+}
