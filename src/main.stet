@@ -69,7 +69,7 @@ fn refuse_to_overwrite(out: Path) {
   }
 }
 
-fn describe(alignment: fasta.Alignment, options: Options) -> Text {
+fn describe(take alignment: fasta.Alignment, options: Options) -> Text {
   if options.reads { return reads.text(alignment, options.captive) }
   joined = Network.of(Survey.of(alignment, options.captive, options.max_unknown))
   if options.report { report.text(joined) } else { picture.draw(joined) }

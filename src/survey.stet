@@ -61,7 +61,7 @@ spec fn lacks_a_captive_site(sites: Sites, captive_names: [Text]) -> Bool {
 }
 
 // With no limit, every animal is kept.
-pub fn Survey.of(alignment: Alignment, captive_names: [Text], limit: Limit? = none) -> Survey {
+pub fn Survey.of(take alignment: Alignment, captive_names: [Text], limit: Limit? = none) -> Survey {
   claim fails
     == (known_positions(alignment, limit).is_empty()
       or lacks_a_captive_site(Sites.of(alignment.samples, captive_names), captive_names)

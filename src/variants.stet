@@ -46,10 +46,22 @@ pub fn known_positions(alignment: Alignment, limit: Limit?) -> List<Size> {
   claim (result.size == alignment.width)
     == every position in 0..alignment.width { result.has(position) }
 
-  within = alignment.samples.filter(sample => is_within(sample, limit))
+  var is_known = List.filled(alignment.width, true)
+  for done, sample in alignment.samples {
+    invariant is_known.size == alignment.width
+    invariant every position in 0..alignment.width {
+      is_known[position] == every other in alignment.samples[..done] {
+        if is_within(other, limit) { "ACGT".has(other.letters[position]) }
+      }
+    }
+
+    if not is_within(sample, limit) { continue }
+    is_known = List.filled_by(alignment.width, at => is_known[at] and is_base(sample.letters[at]))
+  }
+
   var known = List<Size>()
   for position in 0..alignment.width {
-    if within.all(sample => is_base(sample.letters[position])) { known.push(position) }
+    if is_known[position] { known.push(position) }
   }
 
   known
