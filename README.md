@@ -86,7 +86,8 @@ run at that limit would give, or `-` if it would be refused. Then it lists the a
       n3 (North): 1 unknown
 
 It works even if no position is known in every sample, whereas any other run that has no position to
-compare is refused. It takes `--captive` and `--out`, but not `--report` or `--max-unknown`.
+compare is refused. It takes `--captive` and `--out`, but not `--report` or `--max-unknown`. Each row
+goes through the whole input, so 500 rows for 1,000 animals of 16,500 positions take about 10 seconds.
 
 ## What's proved
 
@@ -95,15 +96,22 @@ run will.
 
 **Animals and sites**
 - There are as many animals as headers, and no animal or site is listed twice.
-- The positions that are compared are exactly those where every sample has A, C, G or T.
-- Each animal is counted in exactly one circle, under its own site. Two animals share a circle just
-  when they agree at all of those positions.
-- A circle has a ring just when none of its animals is from a captive site. A variant that an
+- The positions that are compared are exactly those where every sample within the limit has A, C, G
+  or T. They're also exactly those where every kept animal has. With no limit, all are kept.
+- An animal is set aside just when it's unknown at one of those positions, so never if it's within
+  the limit.
+- Each animal is either set aside or counted in exactly one circle, under its own site. Two kept
+  animals share a circle just when they agree at all of those positions.
+- A circle has a ring just when none of its animals is from a captive site. A variant that a kept
   animal at the site named `captive` carries never has one, whichever other sites are captive.
+- A circle has a solid ring just when no captive animal, kept or set aside, fits its variant. Which
+  bases each letter allows is only tested.
 - The headline is "Every sampled variant is held in captivity" just when every variant has a captive
-  carrier and every sample has A, C, G or T at every position.
-- The table has one row for each site, with the right four counts. Wild sites come first, ranked by
-  their variants that captivity lacks, then by those that only they have, and then by name.
+  carrier and every sample has A, C, G or T at every position. So it never is when an animal was
+  set aside.
+- The table has one row for each site, with the right counts, including that of animals set aside.
+  Wild sites come first, ranked by their variants that captivity lacks, then by those that only they
+  have, and then by name.
 
 **Links**
 - The links join every node. Two nodes have a link just when some shortest way to join all the nodes
@@ -140,6 +148,12 @@ headlines' words and numbers, a circle's size, or where a tick is.
 - Writing the SVG and the report: circles' sizes, slices and their colors, labels, the table, the
   key and the heading, with its warning that animals differ at positions left out. test/audit.py
   reads the built program's SVG back, and checks it against the input.
+- That the report names every animal that's set aside, with its unknowns and the variants it fits,
+  and names those that may hold an absent variant.
+- That the kept animals alone give the very same network, and that a limit which sets none aside
+  changes nothing.
+- The text of `--reads`, and that each row agrees with a run at that limit. The same code works out
+  both.
 - That no text runs off the picture, going by the widths of Helvetica's ASCII letters.
 - That `--out` saves all or nothing, and never replaces a FASTA file.
 

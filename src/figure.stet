@@ -5,7 +5,7 @@ import ./marks { Label }
 import ./names
 import ./network { Network }
 import ./spacing
-import ./survey { Survey }
+import ./survey { Survey, kept_fits_only_its_own }
 import ./variants { Variant }
 
 // Sizes are in pixels.
@@ -103,6 +103,13 @@ fn ring_of(survey: Survey, index: Size) -> Ring? {
   claim (result is some(:solid)) == no_captive_could_carry(survey, survey.variants[index])
 
   variant = survey.variants[index]
+  prove every animal in 0..survey.alignment.samples.size {
+    variant.animals.has(animal)
+      == (not survey.set_aside.has(animal) and survey.could_carry(animal, variant))
+  } by {
+    kept_fits_only_its_own(survey, animal, index)
+  }
+
   if not survey.is_absent_from_captivity(variant) { return none }
   if survey.possible_holders(variant).is_empty() { :solid } else { :dashed }
 }

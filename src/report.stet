@@ -5,7 +5,7 @@ import ./fasta { Alignment }
 import ./network { Network }
 import ./sites { Sites }
 import ./spanning { Link }
-import ./survey { Survey }
+import ./survey { Survey, known_in_every_kept_animal }
 import ./variants { Variant, unknowns }
 
 const all_clear = "Every sampled variant is held in captivity"
@@ -17,6 +17,9 @@ pub fn headline(survey: Survey) -> Text {
       and every variant in survey.variants { not survey.is_absent_from_captivity(variant) })
   claim if not survey.set_aside.is_empty() { result != all_clear }
 
+  proof known_in_every_kept_animal(survey)
+  prove every _ in survey.set_aside { not is_fully_read(survey.alignment) }
+  prove if survey.set_aside.first() is not none { not is_fully_read(survey.alignment) }
   absent = survey.absent_count()
   if absent > 0 {
     verb = if absent == 1 { "is" } else { "are" }

@@ -12,7 +12,7 @@ import ./variants {
 // `alignment` and `sites` cover the whole input, and `variants` only the animals that are kept.
 pub type Survey {
   pub readonly alignment: Alignment,
-  limit: Limit?,
+  pub readonly limit: Limit?,
   pub readonly known: List<Size>,  // the positions that are compared
   pub readonly variants: List<Variant>,
   pub readonly set_aside: List<Size>,  // the other animals, in the input's order
@@ -22,6 +22,20 @@ pub type Survey {
   claim @sites.of_animal.size == @alignment.samples.size
   claim @variants.size > 0 and every variant in @variants { variant.sequence.size == @known.size }
   claim counts_each_once(@variants, @set_aside, @alignment.samples.size)
+  claim every variant in @variants {
+    is_definite(variant.sequence) and every animal in variant.animals {
+      letters_at(@alignment.samples[animal], @known) == variant.sequence
+    }
+  }
+  claim every a in 0..@variants.size {
+    every b in 0..a { @variants[a].sequence != @variants[b].sequence }
+  }
+
+  // No animal is set aside unless it's over the limit, and would cost a position.
+  claim every animal in @set_aside { not is_within(@alignment.samples[animal], @limit) }
+  claim every animal in @set_aside {
+    any position in @known { not "ACGT".has(@alignment.samples[animal].letters[position]) }
+  }
   claim every animal, sample in @alignment.samples {
     if names.key(sample.site) == names.key("captive") { @sites.is_captive(animal) }
   }
@@ -41,6 +55,9 @@ pub fn Error.message(self) -> Text {
 pub fn checked_sites(alignment: Alignment, captive_names: [Text]) -> Sites {
   claim fails == lacks_a_captive_site(Sites.of(alignment.samples, captive_names), captive_names)
   claim if succeeds { result == Sites.of(alignment.samples, captive_names) }
+  claim if succeeds {
+    any animal in 0..alignment.samples.size { result.is_captive(animal) }
+  }
 
   // A misspelled captive site would count as wild, and its variants would seem to be missing.
   sites = Sites.of(alignment.samples, captive_names)
@@ -72,6 +89,7 @@ pub fn Survey.of(take alignment: Alignment, captive_names: [Text], limit: Limit?
 
   claim if succeeds {
     result.alignment == alignment
+      and result.limit == limit
       and result.sites == Sites.of(alignment.samples, captive_names)
       and result.known == known_positions(alignment, limit)
       and is_grouping(
@@ -81,15 +99,28 @@ pub fn Survey.of(take alignment: Alignment, captive_names: [Text], limit: Limit?
       )
   }
 
-  claim if succeeds {
-    every animal in result.set_aside { not is_within(alignment.samples[animal], limit) }
-  }
-
   known = known_positions(alignment, limit)
   if known.is_empty() { fail Error.no_known_positions }
 
   sites = checked_sites(alignment, captive_names)
-  (found, set_aside) = variants.group(alignment.samples.map(sample => letters_at(sample, known)))
+  sequences = alignment.samples.map(sample => letters_at(sample, known))
+  (found, set_aside) = variants.group(sequences)
+  prove every variant in found {
+    variant.sequence == sequences[variant.animals[0]] and variant.sequence.size == known.size
+  }
+
+  prove every animal, sample in alignment.samples {
+    if is_within(sample, limit) { is_definite(sequences[animal]) }
+  } by {
+    within_is_definite(alignment, limit, animal)
+  }
+
+  prove every animal in 0..sequences.size {
+    is_definite(sequences[animal]) == any variant in found { variant.animals.has(animal) }
+  } by {
+    has_a_place(found, set_aside, sequences.size, animal)
+  }
+
   if not found.any(variant => variant.animals.any(animal => sites.is_captive(animal))) {
     fail Error.no_captive_kept
   }
