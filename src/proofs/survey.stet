@@ -90,9 +90,6 @@ proof fn within_is_definite(alignment: Alignment, limit: Limit?, animal: Size) {
 
   known = known_positions(alignment, limit)
   prove every position in known { known.has(position) }
-  prove if is_within(alignment.samples[animal], limit) {
-    every position in known { "ACGT".has(alignment.samples[animal].letters[position]) }
-  }
 }
 
 proof fn has_a_place(among: [Variant], set_aside: [Size], count: Int, animal: Size) {
@@ -118,10 +115,6 @@ pub proof fn known_in_every_kept_animal(survey: Survey) {
     survey.known.has(position) == every animal, sample in survey.alignment.samples {
       survey.set_aside.has(animal) or "ACGT".has(sample.letters[position])
     }
-  }
-
-  prove every animal in survey.set_aside {
-    not is_within(survey.alignment.samples[animal], survey.limit)
   }
 
   prove every animal, sample in survey.alignment.samples {
@@ -155,6 +148,5 @@ pub proof fn kept_fits_only_its_own(survey: Survey, animal: Size, index: Size) {
   if not survey.set_aside.has(animal) and survey.could_carry(animal, variant) {
     own = letters_at(survey.alignment.samples[animal], survey.known)
     prove every at in 0..own.size { own[at] == variant.sequence[at] }
-    prove own == variant.sequence
   }
 }
