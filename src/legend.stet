@@ -89,19 +89,21 @@ fn key(shapes: Figure) -> Panel {
     (tick, "One position at which a link's ends differ"),
   ]
 
+  var pitch = key_row_height
   if shapes.nodes.any(node => node.shape is :circle(_, _, some(:dashed))) {
     dashed = draw_ring(:dashed, origin, shapes.unit_radius)
     entries.insert(2, ([dashed, one_animal], "Absent, but a captive animal set aside may have it"))
+    pitch += 6.0  // The two rings would touch otherwise.
   }
 
   var parts = List<Html>()
   for index, (symbol, meaning) in entries {
-    y = key_row_height * (F64(index) + 0.5)
+    y = pitch * (F64(index) + 0.5)
     parts.push(svg.moved(vec2(16.0, y), symbol))
     parts.push(svg.text("meaning", vec2(44.0, y + 4.5), meaning))
   }
 
-  bottom = key_row_height * F64(entries.size) + 22.0
+  bottom = pitch * F64(entries.size) + 22.0
   note = "\"Only here\" counts the missing variants that no other site has."
   parts.push(svg.text("faint", vec2(0.0, bottom - 4.0), note))
   Panel { parts, size: vec2(key_width, bottom) }

@@ -415,4 +415,9 @@ test "the key explains a dashed ring" {
 
   meaning = between(picture, "stroke-dasharray", "</text>")
   expect meaning.ends_with(">Absent, but a captive animal set aside may have it")
+
+  // Each ring is 33.6 pixels across, with its stroke, and the two mustn't touch.
+  entries = picture.split_text("\"meaning\"").list()
+  heights = entries[2..4].map(entry => number(between(entry, " y=\"", "\"")))
+  expect heights[1] - heights[0] > 36.0
 }
