@@ -153,7 +153,7 @@ headlines' words and numbers, a circle's size, or where a tick is.
 - That the kept animals alone give the very same network, and that a limit which sets none aside
   changes nothing.
 - The text of `--reads`, and that each row agrees with a run at that limit. The same code works out
-  both.
+  both, and test/poor_reads.py checks them on 120 animals of 16,500 positions.
 - That no text runs off the picture, going by the widths of Helvetica's ASCII letters.
 - That `--out` saves all or nothing, and never replaces a FASTA file.
 
