@@ -45,7 +45,7 @@ None. The owner has settled these:
 - A run with no position to compare is refused, since it would seem that nothing is missing from
   captivity. `--reads` still works on that input.
 - A limit below every animal's unknowns keeps no animal, so it's refused for keeping no captive one.
-  A misspelled captive site is reported ahead of that.
+  A misspelled captive site is reported ahead of that. A limit of 2^63 or more is a bad option.
 - Site names are checked, spelled and colored from the whole input. The old counts cover only the
   kept animals, and so does the warning that animals differ at positions left out.
 - Counts from 1,000 have commas, even in a circle's label and in a refusal, but not in tables. Line

@@ -7,7 +7,8 @@ the network, and draws the result as SVG.
 - A **circle** is a variant. Its area shows the number of animals, and its slices their sites.
   Captive sites are gray.
 - A **red ring** marks a variant that no captive animal has. A table ranks the wild sites by how
-  many of those they hold. The ring is **dashed** if a captive animal that was set aside may have it.
+  many of those they hold. The ring is **dashed** if a captive animal that was set aside may have
+  it.
 - A **tick** is one position at which a link's ends differ. Loops are equally short alternatives.
 - A **hollow diamond** is an inferred intermediate.
 
@@ -67,14 +68,15 @@ circles, ticks and rings cover only the kept animals, and:
 
 - The heading and a last column of the table count the animals that were set aside, and the headline
   never gives the all-clear.
-- The report ends with a list of them, most unknowns first, with the variants that each *fits*: those
-  whose base its letter allows at every compared position. `R` allows A or G, and `N`, `?` and a gap
-  allow anything. One that fits no variant has variety that the network doesn't show.
+- The report ends with a list of them, most unknowns first, with the variants that each *fits*:
+  those whose base its letter allows at every compared position. `R` allows A or G, and `N`, `?` and
+  a gap allow anything. One that fits no variant has variety that no circle shows.
 - An absent variant that a set-aside captive animal fits still counts as absent. But its ring is
   dashed, and its line ends as in `absent from captivity, but may be held by c2, c3`.
 
 To help choose N, `--reads` has a row for each number of unknowns that some animal has, with what a
-run at that limit would give, or `-` if it would be refused. Then it lists the animals with unknowns:
+run at that limit would give, or `-` if it would be refused. Then it lists the animals with
+unknowns:
 
     Limit  Animals  Positions  Variants  Not in captivity
         0        5          8         4                 3
@@ -86,8 +88,9 @@ run at that limit would give, or `-` if it would be refused. Then it lists the a
       n3 (North): 1 unknown
 
 It works even if no position is known in every sample, whereas any other run that has no position to
-compare is refused. It takes `--captive` and `--out`, but not `--report` or `--max-unknown`. Each row
-goes through the whole input, so 500 rows for 1,000 animals of 16,500 positions take about 10 seconds.
+compare is refused. It takes `--captive` and `--out`, but not `--report` or `--max-unknown`. Each
+row goes through the whole input, so 500 rows for 1,000 animals of 16,500 positions take about 10
+seconds.
 
 ## What's proved
 

@@ -44,7 +44,8 @@ pub type Error = no_known_positions | no_such_site(Text) | no_captive_kept
 
 pub fn Error.message(self) -> Text {
   match self {
-    :no_known_positions => "no position is known in every sample, so there's nothing to compare: use --reads to choose a limit for --max-unknown"
+    :no_known_positions => "no position is known in every sample, so there's nothing to compare:"
+      + " use --reads to choose a limit for --max-unknown"
     :no_such_site(name) => "no sample is from \"{name}\": name each captive site with --captive"
     :no_captive_kept =>
       "every captive animal would be set aside: use --reads to choose a higher limit"
