@@ -1,7 +1,12 @@
 # Notes
 
 ## Open questions about the spec
-None. The owner has settled these:
+**May `--merge` turn the site named `captive` wild?** Read as if the headers said so,
+`--merge Captive=North -c Zoo` would put rings on variants that the animals at Captive carry, which
+rule 8 forbids "whatever the options". The ticket doesn't name that rule, so it stands: such a run
+is refused with exit 1, but only if it would ring one of those variants. With `-c North` it works.
+
+The owner has settled these:
 - The network's length is that of the shortest tree that joins every variant and intermediate, so an
   equally short alternative link adds nothing.
 - Only one of several equally good intermediates is kept. Ties between links are all kept.
@@ -11,6 +16,7 @@ None. The owner has settled these:
   `--max-unknown` sets it aside.
 - The greedy search for intermediates is enough, and a huge star needs no new layout. README.md
   keeps both limits.
+- The words "known in every sample" stay when animals are set aside.
 
 ## Rules that must always hold
 1. Each animal is either counted in exactly one circle, in its own site's slice, or reported as set
@@ -30,16 +36,26 @@ None. The owner has settled these:
 7. The headline never says that every sampled variant is held in captivity when a position was left
    out or an animal was set aside.
 8. A variant that a kept animal at the site named `captive` carries never has a ring, whatever the
-   options.
+   options. That goes by the animal's header, even if `--merge` gives it another site.
 9. No text runs off the picture.
 10. With `--max-unknown N`, the positions compared are those known in every animal that has at most
     N unknowns, and an animal is set aside just when it's unknown at one of them. If none is, the
     output is what it would be without the option.
 11. Each row of `--reads` agrees with a run at that limit.
+12. Merging never changes which animals share a circle, or any link or its ticks.
+13. Each animal is counted under exactly one site: the TO of the merge whose FROM is its header's
+    site, or else its header's. Unless rule 8 refuses the run, the output is what it would be if the
+    headers said so. Merges never chain.
 
 ## Other rules that a user would notice
 - Names of sites and of animals are matched whatever their case, the kind or number of spaces
   between their words, and any invisible characters. A site is shown as first spelled.
+- A merge from a site to itself is a bad option, even in another case, since the site is then both a
+  FROM and a TO. So is the same merge given twice. A name of only invisible characters is blank.
+- A FROM with no samples is reported ahead of a misspelled captive site, which it may have caused,
+  and of having no position to compare. A site whose animals are all set aside has samples.
+- A site that's merged into `captive` is captive. One that's merged away is no longer a name that
+  `--captive` takes.
 - A header's site follows its last `|`, so an animal's name may have bars in it.
 - An animal's name may appear only once, even at two sites, so that it's never counted twice.
 - A run with no position to compare is refused, since it would seem that nothing is missing from
