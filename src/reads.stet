@@ -1,14 +1,16 @@
 // The text of --reads: what each limit on unknowns would yield, and which animals have unknowns.
 import unicode
 import ./fasta { Alignment }
+import ./merges { Merges, no_merges }
 import ./report
 import ./survey { Survey, checked_sites }
 import ./variants { Limit, unknowns }
 
 // This makes the survey that a run at the limit would, so that the two can't disagree.
-fn row(alignment: Alignment, captive_names: [Text], limit: Limit) -> List<Text> {
-  surveyed = Survey.of(alignment, captive_names, limit) catch :no_known_positions
-      | :no_captive_kept {
+fn row(alignment: Alignment, captive_names: [Text], limit: Limit, merges: Merges) -> List<Text> {
+  surveyed = Survey.of(alignment, captive_names, limit, merges) catch :no_known_positions
+      | :no_captive_kept
+      | :captive_made_wild(_) {
     return ["{limit}", "-", "-", "-", "-"]
   }
 
@@ -22,8 +24,8 @@ fn row(alignment: Alignment, captive_names: [Text], limit: Limit) -> List<Text> 
   counts.map(count => "{count}")
 }
 
-pub fn text(alignment: Alignment, captive_names: [Text]) -> Text {
-  sites = checked_sites(alignment, captive_names)
+pub fn text(alignment: Alignment, captive_names: [Text], merges: Merges = no_merges) -> Text {
+  sites = checked_sites(alignment, captive_names, merges)
   var limits = Set<Size>(), poor = List<Size>()
   for animal, sample in alignment.samples {
     count = unknowns(sample)
@@ -32,7 +34,7 @@ pub fn text(alignment: Alignment, captive_names: [Text]) -> Text {
   }
 
   var rows: List<List<Text>> = [["Limit", "Animals", "Positions", "Variants", "Not in captivity"]]
-  for limit in limits.keys().sorted() { rows.push(row(alignment, captive_names, limit)) }
+  for limit in limits.keys().sorted() { rows.push(row(alignment, captive_names, limit, merges)) }
   var out = unicode.format_table(rows, [:right; 5])
 
   if not poor.is_empty() { out.add("\nReads\n") }

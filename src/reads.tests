@@ -1,4 +1,5 @@
 import ./fasta
+import ./merges { Merge }
 
 fn text_for(input: Str) -> Text { text(fasta.parse(input), ["zoo"]) }
 
@@ -25,4 +26,18 @@ test "the list has commas and each site's first spelling, and the table has no c
 test "a name can't send control characters to a terminal" {
   printed = text_for(">z|zoo\nA\n>b\u{1b}[2J|x\u{1b}[2J\ry\nN")
   expect printed.bytes.all(byte => byte >= ' ' or byte == '\n')
+}
+
+test "a limit at which a merge would ring a captive variant has no counts" {
+  alignment = fasta.parse(">a|zoo\nAA\n>b|captive\nAC\n>c|captive\nAN")
+  merges = Merges.of([Merge { from: "captive", to: "North" }], alignment.samples)
+  expect text(alignment, ["zoo"], merges) == """
+    Limit  Animals  Positions  Variants  Not in captivity
+        0        -          -         -                 -
+        1        3          1         1                 0
+
+    Reads
+      c (North): 1 unknown
+
+    """
 }

@@ -1,11 +1,12 @@
 // Finds the sites that the samples come from, and marks the captive ones.
 import ./fasta { Sample }
+import ./merges { Merges }
 import ./names
 
 // The site of this name is captive, whichever others are.
 pub const always_captive = "captive"
 
-// `name` is spelled as in the site's first sample.
+// `name` is spelled as in the site's first sample, or as in a merge if it has none of its own.
 pub data Site { name: Text, is_captive: Bool }
 
 // `of_animal` has each sample's index in `list`.
@@ -22,10 +23,10 @@ spec fn has_distinct_names(sites: [Site]) -> Bool {
 }
 
 // Names are matched by their keys, or an animal at "zoo" would count as wild beside "Zoo".
-pub fn Sites.of(samples: [Sample], captive_names: [Text]) -> Sites {
+pub fn Sites.of(samples: [Sample], captive_names: [Text], merges: Merges) -> Sites {
   claim result.of_animal.size == samples.size
   claim every animal, sample in samples {
-    names.key(result.list[result.of_animal[animal]].name) == names.key(sample.site)
+    names.key(result.list[result.of_animal[animal]].name) == names.key(merges.apply(sample.site))
   }
 
   claim every site in result.list {
@@ -44,14 +45,15 @@ pub fn Sites.of(samples: [Sample], captive_names: [Text]) -> Sites {
 
     invariant every site in list { indexes.has(names.key(site.name)) }
     invariant every done, site in of_animal {
-      site < list.size and names.key(list[site].name) == names.key(samples[done].site)
+      site < list.size and names.key(list[site].name) == names.key(merges.apply(samples[done].site))
     }
 
-    key = names.key(sample.site)
+    site_name = merges.apply(sample.site)
+    key = names.key(site_name)
     if not indexes.has(key) {
       indexes[key] = list.size
       is_captive = key == names.key(always_captive) or captive_keys.has(key)
-      list.push(Site { name: sample.site, is_captive })
+      list.push(Site { name: site_name, is_captive })
     }
 
     of_animal.push(indexes[key])

@@ -2,6 +2,7 @@
 part proofs/survey
 
 import ./fasta { Alignment }
+import ./merges { Merges, no_merges }
 import ./names
 import ./sites { Sites, always_captive }
 import ./variants {
@@ -10,9 +11,11 @@ import ./variants {
 }
 
 // `alignment` and `sites` cover the whole input, and `variants` only the animals that are kept.
+// `alignment` has each site as its header gives it, and `sites` as it is after merging.
 pub type Survey {
   pub readonly alignment: Alignment,
   pub readonly limit: Limit?,
+  pub readonly merges: Merges,
   pub readonly known: List<Size>,  // the positions that are compared
   pub readonly variants: List<Variant>,
   pub readonly set_aside: List<Size>,  // the other animals, in the input's order
@@ -37,10 +40,21 @@ pub type Survey {
     any position in @known { not "ACGT".has(@alignment.samples[animal].letters[position]) }
   }
   claim every animal, sample in @alignment.samples {
-    if names.key(sample.site) == names.key("captive") { @sites.is_captive(animal) }
+    if names.key(@merges.apply(sample.site)) == names.key("captive") { @sites.is_captive(animal) }
   }
+  claim every variant in @variants { not turns_wild(variant, @alignment, @sites) }
 
-pub type Error = no_known_positions | no_such_site(Text) | no_captive_kept
+// An animal whose header says "captive" carries the variant, and yet no captive site has it.
+spec fn turns_wild(variant: Variant, alignment: Alignment, sites: Sites) -> Bool {
+  (any animal in variant.animals {
+    alignment.samples.get(animal) is some(sample) and names.key(sample.site) == names.key("captive")
+  })
+    and every animal in variant.animals {
+      animal < sites.of_animal.size and not sites.is_captive(animal)
+    }
+}
+
+pub type Error = no_known_positions | no_such_site(Text) | no_captive_kept | captive_made_wild(Text)
 
 pub fn Error.message(self) -> Text {
   match self {
@@ -49,19 +63,22 @@ pub fn Error.message(self) -> Text {
     :no_such_site(name) => "no sample is from \"{name}\": name each captive site with --captive"
     :no_captive_kept =>
       "every captive animal would be set aside: use --reads to choose a higher limit"
+    :captive_made_wild(name) => "merging \"captive\" into \"{name}\" would put a ring on a variant"
+      + " that captivity holds: name \"{name}\" with --captive"
   }
 }
 
 // `captive_names` are in addition to the site named "captive", which is needed if there are none.
-pub fn checked_sites(alignment: Alignment, captive_names: [Text]) -> Sites {
-  claim fails == lacks_a_captive_site(Sites.of(alignment.samples, captive_names), captive_names)
-  claim if succeeds { result == Sites.of(alignment.samples, captive_names) }
+pub fn checked_sites(alignment: Alignment, captive_names: [Text], merges: Merges) -> Sites {
+  claim fails
+    == lacks_a_captive_site(Sites.of(alignment.samples, captive_names, merges), captive_names)
+  claim if succeeds { result == Sites.of(alignment.samples, captive_names, merges) }
   claim if succeeds {
     any animal in 0..alignment.samples.size { result.is_captive(animal) }
   }
 
   // A misspelled captive site would count as wild, and its variants would seem to be missing.
-  sites = Sites.of(alignment.samples, captive_names)
+  sites = Sites.of(alignment.samples, captive_names, merges)
   if captive_names.is_empty() and not sites.has(always_captive) {
     fail Error.no_such_site(always_captive)
   }
@@ -79,19 +96,31 @@ spec fn lacks_a_captive_site(sites: Sites, captive_names: [Text]) -> Bool {
 }
 
 // With no limit, every animal is kept.
-pub fn Survey.of(take alignment: Alignment, captive_names: [Text], limit: Limit? = none) -> Survey {
+pub fn Survey.of(
+  take alignment: Alignment,
+  captive_names: [Text],
+  limit: Limit? = none,
+  merges: Merges = no_merges,
+) -> Survey {
   claim fails
     == (known_positions(alignment, limit).is_empty()
-      or lacks_a_captive_site(Sites.of(alignment.samples, captive_names), captive_names)
+      or lacks_a_captive_site(Sites.of(alignment.samples, captive_names, merges), captive_names)
       or (limit is not none and every animal, sample in alignment.samples {
-        not (Sites.of(alignment.samples, captive_names).is_captive(animal)
+        not (Sites.of(alignment.samples, captive_names, merges).is_captive(animal)
           and is_definite(letters_at(sample, known_positions(alignment, limit))))
-      }))
+      })
+      or (names.key(merges.apply("captive")) != names.key("captive")
+        and any variant in variants.group(
+          alignment.samples.map(sample => letters_at(sample, known_positions(alignment, limit)))
+        ).0 {
+          turns_wild(variant, alignment, Sites.of(alignment.samples, captive_names, merges))
+        }))
 
   claim if succeeds {
     result.alignment == alignment
       and result.limit == limit
-      and result.sites == Sites.of(alignment.samples, captive_names)
+      and result.merges == merges
+      and result.sites == Sites.of(alignment.samples, captive_names, merges)
       and result.known == known_positions(alignment, limit)
       and is_grouping(
         result.variants,
@@ -103,7 +132,7 @@ pub fn Survey.of(take alignment: Alignment, captive_names: [Text], limit: Limit?
   known = known_positions(alignment, limit)
   if known.is_empty() { fail Error.no_known_positions }
 
-  sites = checked_sites(alignment, captive_names)
+  sites = checked_sites(alignment, captive_names, merges)
   sequences = alignment.samples.map(sample => letters_at(sample, known))
   (found, set_aside) = variants.group(sequences)
   prove every variant in found {
@@ -126,7 +155,22 @@ pub fn Survey.of(take alignment: Alignment, captive_names: [Text], limit: Limit?
     fail Error.no_captive_kept
   }
 
-  Survey { alignment, limit, known, variants: found, set_aside, sites }
+  // Whatever the options, a variant that the site named "captive" holds is never called absent.
+  captive_site = merges.apply(always_captive)
+  if names.key(captive_site) != names.key(always_captive)
+      and found.any(variant => is_made_wild(variant, alignment, sites)) {
+    fail Error.captive_made_wild(captive_site)
+  }
+
+  Survey { alignment, limit, merges, known, variants: found, set_aside, sites }
+}
+
+fn is_made_wild(variant: Variant, alignment: Alignment, sites: Sites) -> Bool {
+  claim result == turns_wild(variant, alignment, sites)
+
+  if variant.animals.any(animal => sites.is_captive(animal)) { return false }
+  captive_key = names.key(always_captive)
+  variant.animals.any(animal => names.key(alignment.samples[animal].site) == captive_key)
 }
 
 pub fn Survey.is_absent_from_captivity(self, variant: Variant) -> Bool {

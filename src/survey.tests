@@ -1,6 +1,7 @@
 import unicode
 import ./fasta
 import ./herds { Animal }
+import ./merges { Merge }
 import ./patchy { Read }
 
 fn survey_of(text: Str) -> Survey { Survey.of(fasta.parse(text), ["x"]) }
@@ -193,4 +194,35 @@ test "an animal that's set aside fits the bases that its letter allows" {
     expect survey.variants.map(variant => survey.fits(4, variant))
       == [1, 2, 4, 8].map(bit => (bases & bit) != 0)
   }
+}
+
+// The zoo is captive.
+fn merged(from: Str, to: Str, text: Str, limit: Limit? = none) -> Survey {
+  alignment = fasta.parse(text)
+  Survey.of(alignment, ["zoo"], limit, Merges.of([Merge { from, to }], alignment.samples))
+}
+
+test "merged sites have one row, with the variants that only they have" {
+  survey = merged("east", "WEST", ">1|East\nC\n>2|Zoo\nA\n>3|West\nC")
+  expect survey.sites.list.map(site => site.name) == ["West", "Zoo"]
+  expect survey.holdings() == [
+    Holding { site: 0, animals: 2, variants: 1, absent: 1, only_here: 1 },
+    Holding { site: 1, animals: 1, variants: 1 },
+  ]
+}
+
+test "a site that's merged into a captive one is captive" {
+  expect merged("Farm", each("zoo", "Captive"), ">1|Farm\nC\n>2|Zoo\nA").absent_count() == 0
+}
+
+expect merged("Zoo", "Park", ">1|Zoo\nA\n>2|Captive\nA") fails :no_such_site("zoo")
+
+test "merging the site named captive away is refused just when a variant of its would be absent" {
+  input = ">1|CAPTIVE\nAA\n>2|Zoo\nAA\n>3|North\nAG\n"
+  expect merged("captive", "north", "{input}>4|Captive\nAC") fails :captive_made_wild("North")
+  expect merged("captive", "zoo", "{input}>4|Captive\nAC").absent_count() == 1
+
+  // The zoo has the variant too, or its carrier is set aside.
+  expect merged("captive", "north", input).absent_count() == 1
+  expect merged("captive", "north", "{input}>4|Captive\nCN", limit: 0).absent_count() == 1
 }
