@@ -3,6 +3,7 @@ import cli
 import io
 import system
 import ./fasta
+import ./merges { Merge, Merges, are_independent }
 import ./network { Network }
 import ./picture
 import ./reads
@@ -19,20 +20,26 @@ import ./variants { Limit }
 // positions that are known in every animal with at most N unknowns. It keeps each animal that's
 // known at all of those, even one over the limit, and sets the others aside. To help choose N,
 // --reads shows what each limit would yield, and lists the animals that have unknowns.
+// --merge FROM=TO counts the animals at site FROM as being from site TO, as if their headers said
+// so. TO may be a site in the input or a new name, and --captive takes the names after merging.
+// FROM has to have samples, and can't be given twice or also be a TO.
 data Options {
   file: cli.FileOrDash?,
   captive: List<Text>,  // a captive site, besides any named "captive"
+  merge: List<Merge>,   // count the animals at site FROM as being from site TO
   out: cli.File?,       // save to this file, and print nothing
   report: Bool,         // write a text report in place of the picture
   max_unknown: Limit?,  // set aside reads with over N unknowns, if they cost positions
   reads: Bool,          // write what each limit would yield, in place of the picture
 }
   where not (reads and (report or max_unknown is not none)),
-    "--reads can't be used with --report or --max-unknown"
+    "--reads can't be used with --report or --max-unknown",
+    are_independent(merge), "--merge can't take a site twice as a FROM, or as both a FROM and a TO"
 
 Options is cli.Cli {
   file as "FILE",
   captive as "-c --captive SITE",
+  merge as "--merge FROM=TO",
   out as "-o --out FILE",
   max_unknown as "--max-unknown N"
 }
@@ -70,8 +77,9 @@ fn refuse_to_overwrite(out: Path) {
 }
 
 fn describe(take alignment: fasta.Alignment, options: Options) -> Text {
-  if options.reads { return reads.text(alignment, options.captive) }
-  joined = Network.of(Survey.of(alignment, options.captive, options.max_unknown))
+  merges = Merges.of(options.merge, alignment.samples)
+  if options.reads { return reads.text(alignment, options.captive, merges) }
+  joined = Network.of(Survey.of(alignment, options.captive, options.max_unknown, merges))
   if options.report { report.text(joined) } else { picture.draw(joined) }
 }
 
@@ -84,7 +92,13 @@ fn run(options: Options) {
   out = options.out?.path()
   if out is some(path) { refuse_to_overwrite(path) }
 
-  output = describe(alignment, options) catch e { fail Failure.bad_data(e.message()) }
+  output = describe(alignment, options) catch e {
+    fail Failure.bad_data(match e {
+      merges.NoSuchSite(missing) => missing.message()
+      survey.Error(reason) => reason.message()
+    })
+  }
+
   io.save_or_print(out, add => add(output)) catch e {
     fail Failure.write_failed("couldn't write the output: {e}")
   }

@@ -8,6 +8,7 @@ printf '>a|North\nACGT\n>b|captive\nACGA\n' > in.fasta
 "$PROGRAM" --help | grep -q '"captive" is always captive'
 "$PROGRAM" --help | grep -q -e '--max-unknown N compares'
 "$PROGRAM" --help | grep -q -e '--reads shows'
+"$PROGRAM" --help | grep -q -e '--merge FROM=TO counts'
 
 "$PROGRAM" in.fasta -o saved.svg
 "$PROGRAM" < in.fasta | cmp - saved.svg
