@@ -1,6 +1,6 @@
 // These tests run the real main on a simulated machine.
 import server/scenarios { CommandResult, run_command }
-import ./patchy { Read }
+import ./patchy { Animal, Read, Site }
 
 const herd = """
   >n1|North
@@ -787,5 +787,73 @@ test "a new name can't send control characters to a terminal, or markup to a pic
     printed = run_command("herd.fasta {options}").stdout
     expect printed.contains("[2J") and printed.bytes.all(byte => byte >= ' ' or byte == '\n')
     expect not (printed.starts_with("<svg") and printed.contains("<b>"))
+  })
+}
+
+// Keeps those of the drawn merges that are allowed: each FROM has samples, and none is chained.
+fn allowed_merges(animals: [Animal], drawn: [(Site, Site?)]) -> Map<Text, Text> {
+  var targets = Map<Text, Text>()
+  for (site, target) in drawn {
+    (from, to) = (site.name, target?.name else "park")
+    is_chained = from == to or targets.has(to) or targets.values().has(from)
+    if animals.any(animal => animal.site == site) and not is_chained { targets[from] = to }
+  }
+
+  targets
+}
+
+fn merge_options(targets: Map<Text, Text>) -> Text {
+  targets.map((from, to) => "--merge {from.upper_ascii()}={to}").join(" ")
+}
+
+// Whether a kept animal whose header says "captive" has a variant that none at these sites has.
+fn would_ring_a_captive(animals: [Animal], limit: Int, is_captive: fn(Site) -> Bool) -> Bool {
+  good = animals.filter(animal => animal.unknowns() <= limit)
+  compared = [0, 1, 2, 3].filter(at => good.all(animal => "ACGT".has(animal.letters[at])))
+  groups = animals.group_by(animal => compared.map(at => animal.letters[at]))
+  groups.any((letters, carriers) => {
+    letters.all(letter => "ACGT".has(letter))
+      and carriers.any(animal => animal.site == :captive)
+      and not carriers.any(animal => is_captive(animal.site))
+  })
+}
+
+test "merging gives what editing the headers does, unless that rings a captive variant" (
+  first: [Read; 5],
+  others: List<Read>,
+  drawn: [(Site, Site?); 3],
+) with scenarios {
+  animals = patchy.herd(first, others)
+  targets = allowed_merges(animals, drawn)
+  input = patchy.fasta_of(animals)
+  var edited = copy input
+  for from, to in targets { edited = edited.replace("|{from}\n", "|{to}\n") }
+
+  zoo = targets.get("zoo") else "zoo"
+  with_tool(() => {
+    for (mode, limit) in [
+      ("", 4),
+      ("--report", 4),
+      ("--max-unknown 1", 1),
+      ("--report --max-unknown 0", 0),
+    ] {
+      merged = run_command("-c {zoo} {mode} {merge_options(targets)}", input: input)
+      by_hand = run_command("-c {zoo} {mode}", input: edited)
+      is_clash = would_ring_a_captive(animals, limit, site => {
+        [zoo, "captive"].has(targets.get(site.name) else site.name)
+      })
+
+      if by_hand.exit_code == 0 and is_clash {
+        expect merged.exit_code == 1 and merged.stdout == ""
+        expect merged.stderr.contains("would put a ring on a variant that captivity holds")
+      } else {
+        expect merged == by_hand
+      }
+    }
+
+    // With its new site captive too, the site named captive can lose nothing.
+    captive = targets.get("captive") else zoo
+    expect run_command("-c {zoo} -c {captive} --reads {merge_options(targets)}", input: input)
+      == run_command("-c {zoo} -c {captive} --reads", input: edited)
   })
 }
