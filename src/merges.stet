@@ -23,8 +23,28 @@ pub Merge is FromText {
 
 // Whether no site is given twice as a FROM, or as both a FROM and a TO.
 pub fn are_independent(given: [Merge]) -> Bool {
-  sources = Set.of(given.map(merge => names.key(merge.from)))
-  sources.size == given.size and not given.any(merge => sources.has(names.key(merge.to)))
+  claim result == every a in 0..given.size {
+    (every b in 0..a { names.key(given[a].from) != names.key(given[b].from) })
+      and every other in given { names.key(given[a].to) != names.key(other.from) }
+  }
+
+  var sources = Set<Text>()
+  for done, merge in given {
+    invariant every other in given[..done] { sources.has(names.key(other.from)) }
+    invariant every source in sources {
+      any other in given[..done] { names.key(other.from) == source }
+    }
+
+    invariant every a in 0..done {
+      every b in 0..a { names.key(given[a].from) != names.key(given[b].from) }
+    }
+
+    key = names.key(merge.from)
+    if sources.has(key) { return false }
+    sources.add(key)
+  }
+
+  not given.any(merge => sources.has(names.key(merge.to)))
 }
 
 // `targets` has each TO as it's to be shown, by the key of its FROM.
@@ -38,11 +58,24 @@ pub fn NoSuchSite.message(self) -> Text { "no sample is from \"{@name}\", so it 
 
 pub fn Merges.of(given: [Merge], samples: [Sample]) -> Merges {
   require are_independent(given)
+  claim fails == any merge in given {
+    every sample in samples { names.key(sample.site) != names.key(merge.from) }
+  }
+
+  claim if succeeds {
+    every sample in samples { follows(given, sample.site, result.apply(sample.site)) }
+  }
 
   if given.is_empty() { return no_merges }
 
   var spellings = Map<Text, Text>()
-  for sample in samples {
+  for done, sample in samples {
+    invariant every key, name in spellings {
+      names.key(name) == key and any other in samples[..done] { names.key(other.site) == key }
+    }
+
+    invariant every other in samples[..done] { spellings.has(names.key(other.site)) }
+
     _ = spellings.get_or_insert(names.key(sample.site), sample.site)
   }
 
@@ -52,11 +85,27 @@ pub fn Merges.of(given: [Merge], samples: [Sample]) -> Merges {
 
   // A TO keeps its first spelling in the input, or else the first that it was given.
   var targets = Map<Text, Text>()
-  for merge in given {
+  for done, merge in given {
+    invariant every key, name in spellings { names.key(name) == key }
+    invariant every key, _ in targets {
+      any other in given[..done] { names.key(other.from) == key }
+    }
+
+    invariant every other in given[..done] {
+      targets.get(names.key(other.from)) is some(name) and names.key(name) == names.key(other.to)
+    }
+
     targets[names.key(merge.from)] = spellings.get_or_insert(names.key(merge.to), merge.to)
   }
 
   Merges { targets }
+}
+
+// Whether an animal whose header says `site` belongs at `counted`, after these merges.
+pub spec fn follows(given: [Merge], site: Str, counted: Str) -> Bool {
+  (every merge in given {
+    if names.key(merge.from) == names.key(site) { names.key(counted) == names.key(merge.to) }
+  }) and (counted == site or any merge in given { names.key(merge.from) == names.key(site) })
 }
 
 // Returns the site that an animal counts as being from, if its header says `site`.

@@ -38,6 +38,8 @@ pub type Network {
 pub fn Network.of(survey: Survey) -> Network {
   claim result.survey == survey
   claim result.nodes == intermediates.infer(survey.variants.map(variant => variant.sequence)).points
+  claim result.links
+    == intermediates.infer(survey.variants.map(variant => variant.sequence)).links()
 
   sampled = survey.variants.map(variant => variant.sequence)
   distances = intermediates.infer(sampled)
@@ -48,6 +50,15 @@ pub fn Network.of(survey: Survey) -> Network {
     links: distances.links(),
     length: distances.length(),
     length_as_sampled: Distances.of(sampled).length(),
+  }
+}
+
+// One input and one limit give the same circles and links, whatever is merged or named as captive.
+pub proof fn merging_keeps_the_network(a: Survey, b: Survey) {
+  require a.alignment == b.alignment, a.limit == b.limit
+  claim a.variants == b.variants and a.set_aside == b.set_aside and a.known == b.known
+  claim if Network.of(a) returns first {
+    if Network.of(b) returns second { first.nodes == second.nodes and first.links == second.links }
   }
 }
 

@@ -25,6 +25,7 @@ spec fn has_distinct_names(sites: [Site]) -> Bool {
 // Names are matched by their keys, or an animal at "zoo" would count as wild beside "Zoo".
 pub fn Sites.of(samples: [Sample], captive_names: [Text], merges: Merges) -> Sites {
   claim result.of_animal.size == samples.size
+  claim every sample in samples { merges.apply(sample.site) returns _ }
   claim every animal, sample in samples {
     names.key(result.list[result.of_animal[animal]].name) == names.key(merges.apply(sample.site))
   }

@@ -22,6 +22,7 @@ pub type Survey {
   pub readonly sites: Sites,
 }
   claim @known == known_positions(@alignment, @limit)
+  claim (@variants, @set_aside) == grouping(@alignment, @known)
   claim @sites.of_animal.size == @alignment.samples.size
   claim @variants.size > 0 and every variant in @variants { variant.sequence.size == @known.size }
   claim counts_each_once(@variants, @set_aside, @alignment.samples.size)
@@ -43,6 +44,11 @@ pub type Survey {
     if names.key(@merges.apply(sample.site)) == names.key("captive") { @sites.is_captive(animal) }
   }
   claim every variant in @variants { not turns_wild(variant, @alignment, @sites) }
+
+// The variants and the animals set aside, which depend on no site.
+spec fn grouping(alignment: Alignment, known: [Size]) -> (List<Variant>, List<Size>) {
+  variants.group(alignment.samples.map(sample => letters_at(sample, known)))
+}
 
 // An animal whose header says "captive" carries the variant, and yet no captive site has it.
 spec fn turns_wild(variant: Variant, alignment: Alignment, sites: Sites) -> Bool {
@@ -110,9 +116,7 @@ pub fn Survey.of(
           and is_definite(letters_at(sample, known_positions(alignment, limit))))
       })
       or (names.key(merges.apply("captive")) != names.key("captive")
-        and any variant in variants.group(
-          alignment.samples.map(sample => letters_at(sample, known_positions(alignment, limit)))
-        ).0 {
+        and any variant in grouping(alignment, known_positions(alignment, limit)).0 {
           turns_wild(variant, alignment, Sites.of(alignment.samples, captive_names, merges))
         }))
 
@@ -151,9 +155,15 @@ pub fn Survey.of(
     has_a_place(found, set_aside, sequences.size, animal)
   }
 
+  prove every animal in set_aside {
+    any position in known { not "ACGT".has(alignment.samples[animal].letters[position]) }
+  }
+
   if not found.any(variant => variant.animals.any(animal => sites.is_captive(animal))) {
     fail Error.no_captive_kept
   }
+
+  prove found == grouping(alignment, known).0
 
   // Whatever the options, a variant that the site named "captive" holds is never called absent.
   captive_site = merges.apply(always_captive)
@@ -161,6 +171,18 @@ pub fn Survey.of(
       and found.any(variant => is_made_wild(variant, alignment, sites)) {
     fail Error.captive_made_wild(captive_site)
   }
+
+  prove every animal, sample in alignment.samples {
+    if names.key(merges.apply(sample.site)) == names.key("captive") { sites.is_captive(animal) }
+  }
+
+  prove if names.key(captive_site) == names.key("captive") {
+    every animal, sample in alignment.samples {
+      if names.key(sample.site) == names.key("captive") { sites.is_captive(animal) }
+    }
+  }
+
+  prove every variant in found { not turns_wild(variant, alignment, sites) }
 
   Survey { alignment, limit, merges, known, variants: found, set_aside, sites }
 }
