@@ -5,6 +5,7 @@
 `--merge Captive=North -c Zoo` would put rings on variants that the animals at Captive carry, which
 rule 8 forbids "whatever the options". The ticket doesn't name that rule, so it stands: such a run
 is refused with exit 1, but only if it would ring one of those variants. With `-c North` it works.
+In a run that isn't refused, those animals count as wild, so one that's set aside dashes no ring.
 
 The owner has settled these:
 - The network's length is that of the shortest tree that joins every variant and intermediate, so an
@@ -54,8 +55,7 @@ The owner has settled these:
   FROM and a TO. So is the same merge given twice. A name of only invisible characters is blank.
 - A FROM with no samples is reported ahead of a misspelled captive site, which it may have caused,
   and of having no position to compare. A site whose animals are all set aside has samples.
-- A site that's merged into `captive` is captive. One that's merged away is no longer a name that
-  `--captive` takes.
+- A site that's merged into `captive` is captive.
 - A header's site follows its last `|`, so an animal's name may have bars in it.
 - An animal's name may appear only once, even at two sites, so that it's never counted twice.
 - A run with no position to compare is refused, since it would seem that nothing is missing from

@@ -40,6 +40,7 @@ position was left out. If none is absent but some positions were left out, it sa
 | Option | Meaning |
 |-|-|
 | `-c`, `--captive SITE` | A captive site, besides any named `captive`. Repeat it for several |
+| `--merge FROM=TO` | [Count the animals at site FROM as being from site TO](#merging-sites). Repeat it for several |
 | `-o`, `--out FILE` | Save the result instead of printing it |
 | `--report` | Write text instead of a picture: the sites, each variant's animals and each link's changes |
 | `--max-unknown N` | Set aside the animals with more than N unknowns, unless they cost no position |
@@ -55,6 +56,24 @@ if the output can't be written. 200 variants take about a second, and 2,000 abou
 
 The search for intermediates is greedy, so a still shorter network may exist. A node with hundreds
 of links can make a picture that's too large to read, so use `--report` for those.
+
+## Merging sites
+
+If one population spans several sites, its row is split, and a variant that only it has can be
+missing from "Only here". `--merge FROM=TO` counts the animals at FROM as being from TO, as if their
+headers said so. That goes for every output, and nothing in it mentions the merge.
+
+    tmp/variant-network examples/wallabies.fasta --report \
+      --merge "Red Gorge=Mainland" --merge "Mill Creek=Mainland"
+
+- TO may be a site in the input, which keeps its spelling there. Or it may be a new name, spelled as
+  first given, so the option also renames a site.
+- Names are matched as any site's are. The last `=` divides them, and spaces around each are dropped.
+- `--captive` takes the names as they are after merging, so `--merge Captive=Zoo` needs `-c Zoo`.
+- A FROM with no samples is refused, with exit code 1. So is merging the site named `captive` into a
+  wild one, if that would put a ring on a variant that one of its kept animals carries.
+- A value with no `=` or with a blank name exits with 2. So does a site that's given twice as a
+  FROM, or as both a FROM and a TO, so merges never chain.
 
 ## Poor reads
 
@@ -88,9 +107,9 @@ unknowns:
       n3 (North): 1 unknown
 
 It works even if no position is known in every sample, whereas any other run that has no position to
-compare is refused. It takes `--captive` and `--out`, but not `--report` or `--max-unknown`. Each
-row goes through the whole input, so 500 rows for 1,000 animals of 16,500 positions take about 10
-seconds.
+compare is refused. It takes `--captive`, `--merge` and `--out`, but not `--report` or
+`--max-unknown`. Each row goes through the whole input, so 500 rows for 1,000 animals of 16,500
+positions take about 10 seconds.
 
 ## What's proved
 
@@ -103,10 +122,16 @@ run will.
   or T. They're also exactly those where every kept animal has. With no limit, all are kept.
 - An animal is set aside just when it's unknown at one of those positions, so never if it's within
   the limit.
-- Each animal is either set aside or counted in exactly one circle, under its own site. Two kept
-  animals share a circle just when they agree at all of those positions.
+- Each animal is either set aside or counted in exactly one circle, under exactly one site: the TO
+  of the merge whose FROM is its header's site, or else its header's. Two kept animals share a
+  circle just when they agree at all of those positions.
+- Merging never changes which animals share a circle or are set aside, the intermediates, or any
+  link or its number of ticks.
+- Merges are refused if a FROM has no samples, is given twice or is also a TO. The exit codes and
+  messages are only tested.
 - A circle has a ring just when none of its animals is from a captive site. A variant that a kept
-  animal at the site named `captive` carries never has one, whichever other sites are captive.
+  animal at the site named `captive` carries never has one, whichever other sites are captive. That
+  holds under any merge too, because a run that would break it is refused.
 - A circle has a solid ring just when no captive animal, kept or set aside, fits its variant. Which
   bases each letter allows is only tested.
 - The headline is "Every sampled variant is held in captivity" just when every variant has a captive
@@ -145,6 +170,8 @@ headlines' words and numbers, a circle's size, or where a tick is.
 - Reading each header's names and each sequence's letters, the options, and the refusals.
 - Which names count as the same (those that differ only in case, spacing or invisible characters),
   and which of two comes first in the alphabet.
+- That a merge gives the very same output as editing the headers does, and how its TO is spelled.
+  test/merged.py checks the first on 10,000 animals and 600 merges.
 - That the search finds intermediates. It's tested to stop only when no consensus of a link's ends
   and a third node would help. A search that found none would meet the proofs.
 - That each tick lies across its link, apart from the others and clear of every node.
