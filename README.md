@@ -113,51 +113,58 @@ positions take about 10 seconds.
 
 ## What's proved
 
-These hold for every input that's accepted. They cover the runs that finish, and don't say that a
-run will.
+These hold for every run that gives a result. That a run finishes isn't proved. Nor are these parts,
+which are [only tested](#whats-only-tested), and which the rules below rely on:
+
+- **Reading** the input and the options, and handing them to the proved code.
+- **Four definitions:** which names are the same, their alphabetical order, which bases each letter
+  allows, and when an animal is within the limit of `--max-unknown`.
+- **Writing** the results as SVG or text. That includes each circle's size and colors, where each
+  tick is, which column a count goes in, and the heading's counts of animals, variants and positions.
 
 **Animals and sites**
-- There are as many animals as headers, and no animal or site is listed twice.
-- The positions that are compared are exactly those where every sample within the limit has A, C, G
-  or T. They're also exactly those where every kept animal has. With no limit, all are kept.
-- An animal is set aside just when it's unknown at one of those positions, so never if it's within
-  the limit.
-- Each animal is either set aside or counted in exactly one circle, under exactly one site: the TO
-  of the merge whose FROM is its header's site, or else its header's. Two kept animals share a
-  circle just when they agree at all of those positions.
+- There's one animal for each line that begins with `>`, and no animal or site is listed twice. A
+  header that doesn't begin a line can be missed without warning (see [REVIEWS.md](REVIEWS.md)).
+- The compared positions are just those where every animal within the limit has A, C, G or T.
+  They're also just those where every kept animal has. With no limit, all animals are kept.
+- An animal is set aside just when it's unknown at a compared position, so never if it's within the
+  limit.
+- Each kept animal is counted in exactly one circle. Two share a circle just when they agree at
+  every compared position.
+- The table has one row for each site, with the right counts. Wild sites come first, ranked by "Not
+  in captivity", then by "Only here", and then by name.
+
+**Merging**
+- Each animal is counted under exactly one site: its header's, or TO if that site is a FROM.
 - Merging never changes which animals share a circle or are set aside, the intermediates, or any
   link or its number of ticks.
-- Merges are refused if a FROM has no samples, is given twice or is also a TO. The exit codes and
-  messages are only tested.
-- A circle has a ring just when none of its animals is from a captive site. A variant that a kept
-  animal at the site named `captive` carries never has one, whichever other sites are captive. That
-  holds under any merge too, because a run that would break it is refused.
-- A circle has a solid ring just when no captive animal, kept or set aside, fits its variant. Which
-  bases each letter allows is only tested.
-- The headline is "Every sampled variant is held in captivity" just when every variant has a captive
-  carrier and every sample has A, C, G or T at every position. So it never is when an animal was
-  set aside.
-- The table has one row for each site, with the right counts, including that of animals set aside.
-  Wild sites come first, ranked by their variants that captivity lacks, then by those that only they
-  have, and then by name.
+- Merges are refused if a FROM has no samples, is given twice or is also a TO.
 
-**Links**
+**Rings and the headline**
+
+An animal is captive here if its site is captive *after merging*.
+- A circle has a ring just when none of its animals is captive.
+- The ring is solid just when no captive animal, kept or set aside, fits its variant.
+- A circle never has a ring if one of its animals has the site `captive` in its header. Each run
+  checks this, and is refused if a merge would break it. It doesn't cover animals that are set aside.
+- The headline is "Every sampled variant is held in captivity" just when every circle has a captive
+  animal, and every animal has A, C, G or T at every position. So it never says that if an animal
+  was set aside. The other headlines are only tested.
+
+**Links and intermediates**
+
+A *node* is a circle or a diamond. A *shortest* way to join nodes has the fewest changes of any set
+of links that joins them, as src/joining.stet defines.
 - The links join every node. Two nodes have a link just when some shortest way to join all the nodes
   uses it, and they never have two.
 - A link runs from the center of one of its nodes to the center of the other. It has as many ticks
   as there are compared positions at which they differ.
-- The two lengths are the fewest changes that join the nodes, with the intermediates and without.
-
-**Intermediates**
-- Without any one of them, every way to join the other nodes is longer. If there are any, the
-  network is shorter than it would be with none.
-- An intermediate is a diamond, never a circle, and its sequence is no sample's.
-
-"Shortest" is defined in src/joining.stet, over every set of links and with no algorithm.
-
-The proofs start from the samples as they were read, and stop at the headline, the table's numbers
-and the picture's list of shapes. They don't cover the text of the SVG or the report, the other
-headlines' words and numbers, a circle's size, or where a tick is.
+- The numbers in "Joining every variant takes…" are the fewest changes that join the nodes, with the
+  diamonds and without. Other intermediates might give fewer still.
+- Every intermediate is needed: without it, every way to join the other nodes is longer. If there
+  are any, the network is shorter than it would be with none.
+- An intermediate is a diamond, never a circle, and no kept animal has its sequence. One that's set
+  aside might.
 
 ## What's checked on every run
 
@@ -167,9 +174,11 @@ headlines' words and numbers, a circle's size, or where a tick is.
 
 ## What's only tested
 
-- Reading each header's names and each sequence's letters, the options, and the refusals.
+- Reading each header's names and each sequence's letters, the options, and the refusals with their
+  messages and exit codes.
 - Which names count as the same (those that differ only in case, spacing or invisible characters),
   and which of two comes first in the alphabet.
+- Which bases each letter allows, and that an animal with exactly N unknowns is within the limit.
 - That a merge gives the very same output as editing the headers does, and how its TO is spelled.
   test/merged.py checks the first on 10,000 animals and 600 merges.
 - That the search finds intermediates. It's tested to stop only when no consensus of a link's ends
@@ -185,6 +194,7 @@ headlines' words and numbers, a circle's size, or where a tick is.
 - The text of `--reads`, and that each row agrees with a run at that limit. The same code works out
   both, and test/poor_reads.py checks them on 120 animals of 16,500 positions.
 - That no text runs off the picture, going by the widths of Helvetica's ASCII letters.
-- That `--out` saves all or nothing, and never replaces a FASTA file.
+- That `--out` saves all or nothing, and never replaces a file that begins with a `>` header. It does
+  replace any other, such as a compressed FASTA file.
 
 A label moves away from the links' lines where there's room, but may lie over one in a crowd.
