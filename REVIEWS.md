@@ -62,3 +62,70 @@ Old Mac programs end lines with CR alone. Such a file is refused by itself, but 
    The report says only that the AAAN animal "fits no variant".
 5. **One animal in a circle of 3,000 has no visible color**, only a white line. If it's the only
    captive carrier, the circle looks wholly wild and yet has no ring.
+
+## 2027-01-09, at 702aea8
+
+A second review of the same code, looking where the first didn't. I found one slow case and one
+small way to lose a file, and no wrong count, ring or tick. The two bugs above are still open.
+
+### What I tried
+- The picture of 2,000 random herds: simulated families with repeated mutations and recombinants,
+  unrelated sequences, tied links of up to 300 changes, and circles of thousands beside those of one.
+  Every layout finished. Those with under 500 ticks passed test/audit.py's checks of where the nodes,
+  labels and ticks are.
+- 210 stars of up to 120 variants, with and without a distant one. None was over 4,000 pixels wide.
+- The time for sequences that fit no tree: recombinants, unlinked positions, and reversed or shifted
+  reads. Also `--reads` and `--max-unknown` on up to 5,000 animals with ragged ends.
+- The example, and names in Cyrillic, Hebrew and Arabic, in Chromium. The colors of 8 to 14 wild
+  sites and of up to 20 captive ones.
+- `--out` onto an input that starts with blank lines or marks, a hard link, a dangling link and a
+  file that changes during the run. Eight runs saving to one file, and a run that's killed. Repeated
+  options, file names that aren't UTF-8, and closed standard streams.
+
+### Bugs
+
+**1. 2,000 variants of a gene that recombines take 9 minutes, and not "about a minute".**
+This `herd.py` breeds 20 founders for five generations, at 60 positions:
+
+    import random, sys
+    r = random.Random(1)
+    herd = [r.choices("AG", k=60) for _ in range(20)]
+    for _ in range(5):
+        cuts = r.choices(range(60), k=int(sys.argv[1]))
+        herd = [r.choice(herd)[:at] + r.choice(herd)[at:] for at in cuts]
+    for i, s in enumerate(herd):
+        print(f">a{i}|{'North' if i % 4 else 'Captive'}\n{''.join(s)}")
+
+Run `python3 herd.py 2000 | tmp/main --report`.
+
+- Right answer: the report in about a minute, as README.md says of 2,000 variants, with no
+  exception. `--reads` counts the same variants, and those that are absent, in under 0.01 seconds.
+- What it did: 9 minutes 11 seconds of processor time, printing nothing until the end. 500 animals
+  took 2.4 seconds, and 1,000 took 69. With 2,000 unrelated sequences of 96 positions, each A or G,
+  it took 20 minutes, though other runs shared the machine then. A family of 949 variants with no
+  recombinants took 2.5 seconds.
+
+**2. `--out` replaces a FASTA file that arrives during the run.** This is unlikely, as it takes two
+jobs that write to one name.
+
+    python3 herd.py 500 > herd.fasta
+    tmp/main herd.fasta -o result &
+    sleep 1; cp examples/wallabies.fasta result; wait
+
+- Right answer: exit 3, with the sequences left alone. README.md says that `--out` "never replaces a
+  file that begins with a `>` header".
+- What it did: exit 0, and `result` holds the SVG.
+
+### Gaps, for the owner to decide
+1. **"Only here" can count a variant that another site may have.** Take `c1|Captive` ACGT, `n1|North`
+   ACGA and `s1|South` NCGA, with `--max-unknown 0`. North has 1 under "Only here", which the key
+   explains as variants "that no other site has", though s1 fits that variant and no other. The
+   counts cover only kept animals, as was asked, but only the report says what s1 fits.
+2. **A note after the site makes a captive animal wild.** Beside `c1|Captive` ACGT, the header
+   `>c2|Captive (reversed)` with ACGA makes a wild site of that name, and ACGA is called absent. The
+   table shows the row, and `--merge` can mend it.
+3. **`--reads` takes minutes on thousands of long reads.** README.md names this. 3,000 animals of
+   16,500 positions with ragged ends gave 1,567 rows in 103 seconds, on a busy machine.
+4. **A tab or a direction mark in a name is shown as `�`**, although matching takes it as a space or
+   ignores it. If the first header has `Red<tab>Gorge` and the rest `Red Gorge`, the row says
+   `Red�Gorge`.
