@@ -43,6 +43,74 @@ test "bad input is refused with the reason" with scenarios {
   })
 }
 
+test "a file whose lines end with CR keeps its animals when it's joined to another" with scenarios {
+  input = ">n1|North\rACGA\r>c1|Captive\nACGT\n"
+  stdout = """
+    1 of 2 variants is absent from captivity.
+    2 animals, compared at the 4 of 4 positions known in every sample.
+    Joining every variant takes 1 change.
+
+    Site     Animals  Variants  Not in captivity  Only here
+    North          1         1                 1          1
+    Captive        1         1           captive          -
+
+    Variants
+      V1: 1 animal, absent from captivity
+        North: n1
+      V2: 1 animal
+        Captive: c1
+
+    Links
+      V1 to V2: 1 change (A4T)
+
+    """
+  with_tool(() => {
+    expect run_command("--report", input: input) == CommandResult { stdout }
+  })
+}
+
+test "LF, CRLF and CR each count as one line" with scenarios {
+  with_tool(() => {
+    expect run_command("--report", input: ">c1|Captive\rAC\rGT\r\n\r>n1|North\nACXA\r")
+      == refusal(1, "line 6: 'X' isn't a DNA letter")
+  })
+}
+
+test "a header that was cut short, and runs into the next, is refused" with scenarios {
+  with_tool(() => {
+    expect run_command("--report", input: ">c1|Captive\nACGT\n>n1|Nor>c2|Captive\nACGT\n")
+      == refusal(1, "line 3: an animal's name can't have a '>': two headers may have run together")
+  })
+}
+
+test "a site may have a > in its name" with scenarios {
+  input = ">c1|Captive\rAC\rGT\r>r1|Ridge >500m\rAC\rGT\r>r2|Ridge >500m\rTC\rGT"
+  stdout = """
+    1 of 2 variants is absent from captivity.
+    3 animals, compared at the 4 of 4 positions known in every sample.
+    Joining every variant takes 1 change.
+
+    Site         Animals  Variants  Not in captivity  Only here
+    Ridge >500m        2         2                 1          1
+    Captive            1         1           captive          -
+
+    Variants
+      V1: 2 animals
+        Captive: c1
+        Ridge >500m: r1
+      V2: 1 animal, absent from captivity
+        Ridge >500m: r2
+
+    Links
+      V1 to V2: 1 change (A1T)
+
+    """
+  with_tool(() => {
+    scenarios.write_file("old.fasta", input)
+    expect run_command("old.fasta --report") == CommandResult { stdout }
+  })
+}
+
 test "--captive names more captive sites, and each has to have samples" with scenarios {
   with_tool(() => {
     expect run_command("herd.fasta -c north").stdout.contains("2 of 3 variants are absent")
