@@ -10,6 +10,9 @@ pub type Alignment { pub readonly samples: List<Sample>, pub readonly width: Siz
   claim @samples.size > 0 and @width > 0
   claim has_distinct_animals(@samples)
 
+  // No other animal's header is hidden in an animal's name.
+  claim every sample in @samples { not sample.animal.has('>') }
+
 // No animal is listed twice, even in another case or at another site.
 spec fn has_distinct_animals(samples: [Sample]) -> Bool {
   every a in 0..samples.size {

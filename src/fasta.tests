@@ -78,3 +78,71 @@ test "a file reads back as written, unless it repeats an animal" (first: Entry, 
     expect parse(text).samples == written
   }
 }
+
+table LineEnd | spelling: Str {
+  lf          | "\n"
+  crlf        | "\r\n"
+  cr          | "\r"
+}
+
+type Row = header | bases | blank | spaces | bad_header | bad_letter
+
+fn Row.content(self, index: Int) -> Text {
+  match self {
+    :header => ">a{index}|Ridge >500m"
+    :bases => "AC"
+    :blank => ""
+    :spaces => " \t"
+    :bad_header => ">a{index}"
+    :bad_letter => "AX"
+  }
+}
+
+// Numbers the animals from `first`.
+fn file_of(rows: [(Row, LineEnd)], first: Int = 0) -> Text {
+  var text = ""
+  for index, (row, end) in rows {
+    // A CR and then an LF would be one line end, so an empty line that follows a CR ends with CRLF.
+    is_clash = row == :blank and end == :lf and text.ends_with("\r")
+    text.add("{row.content(first + index)}{if is_clash { "\r\n" } else { end.spelling }}")
+  }
+
+  text
+}
+
+fn records(ends: [(LineEnd, LineEnd)]) -> List<(Row, LineEnd)> {
+  ends.flat_map(((after_header, after_bases)) => [(:header, after_header), (:bases, after_bases)])
+}
+
+type Outcome = accepted(List<Sample>) | refused(Error)
+
+fn outcome(text: Str) -> Outcome {
+  alignment = parse(text) catch e { return :refused(e) }
+  :accepted(alignment.samples)
+}
+
+test "any mix of line ends gives the animals, or the refusal and its line, that LF does" (
+  ends: List<(LineEnd, LineEnd)>,
+  rest: List<(Row, LineEnd)>,
+) {
+  rows = records(ends) + rest
+  for count in 0..=rows.size {
+    with_lf = rows[..count].map(((row, _)) => (row, LineEnd.lf))
+    expect outcome(file_of(rows[..count])) == outcome(file_of(with_lf))
+  }
+}
+
+test "wherever a file is cut short, joining another to it keeps every animal or is refused" (
+  first: [(LineEnd, LineEnd); 2],
+  second: [(LineEnd, LineEnd); 2],
+) {
+  whole = file_of(records(first))
+  for size in 0..=whole.size {
+    start = whole.first_bytes(size)
+    begun = start.count(">") - start.count("Ridge >")
+    match outcome(start + file_of(records(second), first: 10)) {
+      :accepted(samples) => expect samples.size == begun + 2
+      :refused(_) => expect size < whole.size
+    }
+  }
+}
