@@ -47,6 +47,7 @@ The owner has settled these:
 13. Each animal is counted under exactly one site: the TO of the merge whose FROM is its header's
     site, or else its header's. Unless rule 8 refuses the run, the output is what it would be if the
     headers said so. Merges never chain.
+14. Whichever line endings a file has, the result is the same.
 
 ## Other rules that a user would notice
 - Names of sites and of animals are matched whatever their case, the kind or number of spaces

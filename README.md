@@ -29,6 +29,9 @@ example, whose data is made up:
     >ZOO01|Captive
     ACGTTNCG
 
+LF, CRLF and CR alone each end a line, in any mix. A `>` in an animal's name is refused, since that's
+how a file looks if it was cut short and joined to another. A site may have one, as in `Ridge >500m`.
+
 A position is left out for every animal if any has `N`, `?`, `-` or another IUPAC ambiguity code
 there, unless you [set that animal aside](#poor-reads). The picture says how many positions were
 compared, and whether animals differ at the others.
@@ -123,8 +126,8 @@ which are [only tested](#whats-only-tested), and which the rules below rely on:
   tick is, which column a count goes in, and the heading's counts of animals, variants and positions.
 
 **Animals and sites**
-- There's one animal for each line that begins with `>`, and no animal or site is listed twice. A
-  header that doesn't begin a line can be missed without warning (see [REVIEWS.md](REVIEWS.md)).
+- There's one animal for each line that begins with `>`, and no animal or site is listed twice. No
+  animal's name has a `>`, so none hides another's header. Where lines end is only tested.
 - The compared positions are just those where every animal within the limit has A, C, G or T.
   They're also just those where every kept animal has. With no limit, all animals are kept.
 - An animal is set aside just when it's unknown at a compared position, so never if it's within the
@@ -176,6 +179,8 @@ of links that joins them, as src/joining.stet defines.
 
 - Reading each header's names and each sequence's letters, the options, and the refusals with their
   messages and exit codes.
+- That any mix of line endings gives the same animals and line numbers, and that a file which is cut
+  short and joined to another either keeps every animal or is refused.
 - Which names count as the same (those that differ only in case, spacing or invisible characters),
   and which of two comes first in the alphabet.
 - Which bases each letter allows, and that an animal with exactly N unknowns is within the limit.

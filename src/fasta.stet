@@ -24,6 +24,7 @@ pub type Error =
   | no_samples
   | no_header(line: Int)
   | bad_header(line: Int)
+  | joined_headers(line: Int)
   | repeated_animal(line: Int, first_line: Int)
   | bad_letter(line: Int, letter: Char)
   | no_sequence(line: Int)
@@ -34,6 +35,8 @@ pub fn Error.message(self) -> Text {
     :no_samples => "there are no sequences"
     :no_header(line) => "line {line}: expected a header such as >ANIMAL|SITE before any sequence"
     :bad_header(line) => "line {line}: a header needs an animal and a site, as in >ANIMAL|SITE"
+    :joined_headers(line) =>
+      "line {line}: an animal's name can't have a '>': two headers may have run together"
     :repeated_animal(line, first_line) => "line {line}: this animal is also on line {first_line}"
     :bad_letter(line, letter) => "line {line}: '{letter}' isn't a DNA letter"
     :no_sequence(line) => "line {line}: this animal has no sequence"
@@ -63,6 +66,7 @@ pub fn parse(text: Str) -> Alignment {
     invariant every sample in samples { first_lines.has(names.key(sample.animal)) }
 
     Record { line, sample } = take record
+    if sample.animal.has('>') { fail Error.joined_headers(line) }
     key = names.key(sample.animal)
     if first_lines.get(key) is some(first_line) { fail Error.repeated_animal(line, first_line) }
     first_lines[key] = line
@@ -74,7 +78,10 @@ pub fn parse(text: Str) -> Alignment {
   Alignment { samples, width }
 }
 
-fn lines_of(text: Str) -> List<Str> { text.trim_prefix("\u{feff}").lines() }
+// LF, CRLF and CR alone each end one line.
+fn lines_of(text: Str) -> List<Str> {
+  text.trim_prefix("\u{feff}").lines().flat_map(line => line.split('\r').list())
+}
 
 pub fn is_header(line: Str) -> Bool { line.trim().starts_with(">") }
 

@@ -12,6 +12,7 @@ test "a sequence may be wrapped, spaced and in lower case" {
 expect parse(each("", " \n\n")) fails :no_samples
 expect parse("\nACGT\n>a|x\nACGT") fails :no_header(2)
 expect parse(each(">a\nA", ">a|\nA", "> |x\nA", ">\nA")) fails :bad_header(1)
+expect parse(each(">>a|x\nA", ">a>b|x\nA", ">a|x>b|y\nA")) fails :joined_headers(1)
 expect parse(">a|x\nA\n>b|x\nA\n>A|y\nC") fails :repeated_animal(5, 1)
 expect parse(">a|x\nAC\nG.") fails :bad_letter(3, '.')
 expect parse(">a|x\nAŁ") fails :bad_letter(2, 'Ł')
@@ -26,7 +27,7 @@ test "a sequence may have just the bases, IUPAC's codes, gaps and blanks" {
   for code in 0..256 {
     letter = Char(u8(code))
     input = ">a|x\nA{letter}A"
-    if letter is ' ' | '\t' | '\n' {
+    if letter is ' ' | '\t' | '\n' | '\r' {
       expect parse(input).width == 2
     } else if "ACGTRYSWKMBDHVNacgtryswkmbdhvn-?".char_list().has(letter) {
       expect parse(input).width == 3

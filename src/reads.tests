@@ -24,7 +24,7 @@ test "the list has commas and each site's first spelling, and the table has no c
 }
 
 test "a name can't send control characters to a terminal" {
-  printed = text_for(">z|zoo\nA\n>b\u{1b}[2J|x\u{1b}[2J\ry\nN")
+  printed = text_for(">z|zoo\nA\n>b\u{1b}[2J|x\u{1b}[2J\u{8}y\nN")
   expect printed.bytes.all(byte => byte >= ' ' or byte == '\n')
 }
 

@@ -169,7 +169,7 @@ test "the report lists every link, with the input's positions" (
 }
 
 test "a name can't send control characters to a terminal" {
-  survey = Survey.of(fasta.parse(">a\u{1b}[2J|zoo\nA\n>b|x\u{1b}[2J\ry\nC"), ["zoo"])
+  survey = Survey.of(fasta.parse(">a\u{1b}[2J|zoo\nA\n>b|x\u{1b}[2J\u{8}y\nC"), ["zoo"])
   expect text(Network.of(survey)).bytes.all(byte => byte >= ' ' or byte == '\n')
 }
 
@@ -240,6 +240,6 @@ test "a site is spelled as in its first sample, even if that's set aside" {
 }
 
 test "an animal that's set aside can't send control characters either" {
-  report = report_at(0, ">z|zoo\nA\n>w|x\nC\n>a\u{1b}[2J|zoo\nN\n>b|x\u{1b}[2J\ry\nN")
+  report = report_at(0, ">z|zoo\nA\n>w|x\nC\n>a\u{1b}[2J|zoo\nN\n>b|x\u{1b}[2J\u{8}y\nN")
   expect report.bytes.all(byte => byte >= ' ' or byte == '\n')
 }
