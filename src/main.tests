@@ -1,4 +1,5 @@
 // These tests run the real main on a simulated machine.
+import sim
 import server/scenarios { CommandResult, run_command }
 import ./patchy { Animal, Read, Site }
 
@@ -360,6 +361,39 @@ test "a file with two byte order marks isn't overwritten" with scenarios {
   with_tool(() => {
     scenarios.write_file("marked.fasta", "\u{feff}\u{feff}{herd}")
     expect run_command("marked.fasta -o marked.fasta").exit_code == 3
+  })
+}
+
+const over_sequences = "the output would overwrite a file of sequences"
+const over_binary = "the output would overwrite a file that isn't UTF-8 text"
+
+test "sequences that are compressed, in UTF-16 or under a comment aren't overwritten"
+    with scenarios {
+  (kept, message) = each(
+    (concat([[0x1f, 0x8b, 0x08, 0x00], herd]), over_binary),
+    (concat([[0xff, 0xfe], herd.bytes.flat_map(byte => [byte, 0])]), over_binary),
+    (concat(["; autumn survey\n\n>c1|Captive\nACGT\n>n1|North\nACGA\n"]), over_sequences),
+  )
+  with_tool(() => {
+    scenarios.write_file("kept", kept)
+    expect run_command("-o kept", input: herd) == refusal(3, message)
+    expect scenarios.read_file_bytes("kept") == kept
+  })
+}
+
+test "sequences that are copied to the output's name during the run aren't overwritten"
+    with scenarios {
+  with_tool(() => {
+    // The program's first file operation finds that the name is free.
+    (outcome, _) = sim.pause_at_file_operation(
+      2,
+      1m,
+      () => run_command("-o result", input: herd),
+      _ => scenarios.write_file("result", herd),
+    )
+
+    expect outcome == refusal(3, over_sequences)
+    expect scenarios.read_file("result") == herd
   })
 }
 
