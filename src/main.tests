@@ -436,6 +436,95 @@ test "--out replaces an earlier result, or any other file" with scenarios {
   })
 }
 
+table OldLine | content: Str   | is_skipped: Bool {
+  empty       | ""             | true
+  spaces      | " \t\u{a0}"    | true
+  comment     | "; >Zoë|Zoo"   | true
+  indented    | " ;"           | true
+  header      | ">Zoë|Zoo"     | false
+  bases       | "ACGT"         | false
+  prose       | "Zoë > Zoo; 1" | false
+}
+
+// Bytes that no text has: a zero, a letter in Latin-1, and a character that's cut short.
+type Flaw = zero | latin | cut_short
+
+table flaw_bytes(flaw: Flaw) -> List<u8> {
+  :zero      => [0]
+  :latin     => [0xfc]
+  :cut_short => [0xe2, 0x82]
+}
+
+test "--out replaces a file just when it's text that doesn't open with a header" (
+  lines: List<OldLine>,
+  has_mark: Bool,
+  flaw: Flaw?,
+  lines_after_flaw: List<OldLine>,
+) with scenarios {
+  line_end = each("\n", "\r\n", "\r")
+  var earlier = concat([if has_mark { "\u{feff}" } else { "" }])
+  for line in lines { earlier.extend("{line.content}{line_end}") }
+  if flaw is some(kind) {
+    earlier.append(flaw_bytes(kind))
+    for line in lines_after_flaw { earlier.extend("{line_end}{line.content}") }
+  }
+
+  is_protected = flaw is not none or lines.first_where(line => not line.is_skipped) == :header
+  with_tool(() => {
+    scenarios.write_file("result", earlier)
+    outcome = run_command("herd.fasta --report -o result")
+    if is_protected {
+      expect [refusal(3, over_sequences), refusal(3, over_binary)].has(outcome)
+      expect scenarios.read_file_bytes("result") == earlier
+    } else {
+      expect outcome == CommandResult {} and scenarios.read_file("result") == herd_report
+    }
+  })
+}
+
+test "--out reads all of a long file to see if it's text" with scenarios {
+  long = "{"€".repeat(30_000)}\n".repeat(3)
+  flawed = concat([long, flaw_bytes(each(Flaw.all))])
+  with_tool(() => {
+    scenarios.write_file("result", flawed)
+    expect run_command("herd.fasta -o result") == refusal(3, over_binary)
+    expect scenarios.read_file_bytes("result") == flawed
+
+    scenarios.write_file("result", long)
+    expect run_command("herd.fasta -o result") == CommandResult {}
+  })
+}
+
+fn file_count() -> Int { scenarios.main_host().edit_disk(disk => disk.files.size) }
+
+test "data that arrives at any time before the save begins is left alone" with scenarios {
+  (operation, has_earlier_result) = (each(1..=40), each(false, true))
+  arrival = each(concat([herd]), [0x1f, 0x8b])
+  with_tool(() => {
+    if has_earlier_result { scenarios.write_file("result", herd_report) }
+    files_before = file_count()
+    (outcome, was_in_time) = sim.pause_at_file_operation(
+      operation,
+      1m,
+      () => run_command("herd.fasta -o result"),
+      _ => {
+        // A save begins by making a hidden file.
+        is_in_time = file_count() == files_before
+        if is_in_time { scenarios.write_file("result", arrival) }
+        is_in_time
+      },
+    )
+
+    if operation == 40 { expect was_in_time is none }  // So no operation was left out.
+    if was_in_time == true {
+      expect outcome.exit_code == 3 and scenarios.read_file_bytes("result") == arrival
+      expect file_count() == files_before + Int(not has_earlier_result)
+    } else {
+      expect outcome == CommandResult {}
+    }
+  })
+}
+
 test "damaged input is drawn or refused, and never crashes" (position: u8, new_byte: u8?)
     with scenarios {
   var input = copy herd.bytes
