@@ -48,6 +48,7 @@ The owner has settled these:
     site, or else its header's. Unless rule 8 refuses the run, the output is what it would be if the
     headers said so. Merges never chain.
 14. Whichever line endings a file has, the result is the same.
+15. A file that `--out` refuses to replace is left exactly as it was.
 
 ## Other rules that a user would notice
 - Names of sites and of animals are matched whatever their case, the kind or number of spaces
@@ -80,6 +81,6 @@ The owner has settled these:
   alignment counting from 1, and the base at the other end.
 - The same input always gives the same picture. It grows to fit every tick and label, and a link's
   length is only a rough guide to its changes. Its ticks may leave a gap where another link crosses.
-- `--out` replaces a file all at once, and refuses to replace one that begins with a `>` header.
-  That protects the input even when it's piped in, unless its file is in another format, as a
-  compressed one is.
+- `--out` takes a `>` or a `;` to begin a line even after spaces, tabs or byte order marks. It looks
+  at the file before the search too, so it refuses without a long wait. With `-o /dev/stdout`, it
+  looks at the file that the output is redirected to.

@@ -44,7 +44,7 @@ position was left out. If none is absent but some positions were left out, it sa
 |-|-|
 | `-c`, `--captive SITE` | A captive site, besides any named `captive`. Repeat it for several |
 | `--merge FROM=TO` | [Count the animals at site FROM as being from site TO](#merging-sites). Repeat it for several |
-| `-o`, `--out FILE` | Save the result instead of printing it |
+| `-o`, `--out FILE` | [Save the result](#saving) instead of printing it |
 | `--report` | Write text instead of a picture: the sites, each variant's animals and each link's changes |
 | `--max-unknown N` | Set aside the animals with more than N unknowns, unless they cost no position |
 | `--reads` | Write text instead of a picture: what each limit would yield, and who has unknowns |
@@ -59,6 +59,21 @@ if the output can't be written. 200 variants take about a second, and 2,000 abou
 
 The search for intermediates is greedy, so a still shorter network may exist. A node with hundreds
 of links can make a picture that's too large to read, so use `--report` for those.
+
+## Saving
+
+`--out` replaces a file all at once. To protect your data, it exits with 3 and leaves the file as it
+was if:
+
+- It isn't UTF-8 text or has a zero byte, as with a compressed file or one in UTF-16.
+- Its first line that's neither blank nor a `;` comment begins with `>`, as in FASTA.
+
+That also goes for a file that arrives before the result is ready. These aren't protected:
+
+- Any other text. That includes an empty file and an earlier result, but also sequences in FASTQ,
+  GenBank, NEXUS, PHYLIP or CSV, and FASTA under a title or a `#` comment.
+- A file that arrives once the result is being saved, or whose copying has begun but is still empty.
+- A file that you redirect the output to with `>`, which the shell empties first.
 
 ## Merging sites
 
@@ -199,7 +214,6 @@ of links that joins them, as src/joining.stet defines.
 - The text of `--reads`, and that each row agrees with a run at that limit. The same code works out
   both, and test/poor_reads.py checks them on 120 animals of 16,500 positions.
 - That no text runs off the picture, going by the widths of Helvetica's ASCII letters.
-- That `--out` saves all or nothing, and never replaces a file that begins with a `>` header. It does
-  replace any other, such as a compressed FASTA file.
+- That `--out` saves all or nothing, and [which files it leaves alone](#saving).
 
 A label moves away from the links' lines where there's room, but may lie over one in a crowd.

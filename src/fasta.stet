@@ -83,7 +83,15 @@ fn lines_of(text: Str) -> List<Str> {
   text.trim_prefix("\u{feff}").lines().flat_map(line => line.split('\r').list())
 }
 
-pub fn is_header(line: Str) -> Bool { line.trim().starts_with(">") }
+fn is_header(line: Str) -> Bool { line.trim().starts_with(">") }
+
+// Whether the first line that's neither blank nor a `;` comment is a header, or none if there's no
+// such line. This recognizes other programs' FASTA too, which `parse` may refuse.
+pub fn opens_with_header(text: Str) -> Bool? {
+  unmarked = text.replace("\u{feff}", "")
+  lines = lines_of(unmarked)
+  is_header(try lines.first_where(line => not line.is_blank() and not line.trim().starts_with(";")))
+}
 
 fn read_records(text: Str) -> List<Record> {
   claim if succeeds { result.size == lines_of(text).count(is_header) }

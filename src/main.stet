@@ -52,27 +52,40 @@ fn read_alignment(bytes: [u8]) -> fasta.Alignment {
   fasta.parse(text) catch e { fail Failure.bad_data(e.message()) }
 }
 
-fn holds_sequences(path: Path) -> Bool {
-  existing = io.stat(path) else return false
-  if existing.kind is not :file { return false }
+// Returns what kind of data the file holds, or none if it may be replaced.
+fn protected_data(path: Path) -> Text? {
+  existing = io.stat(path) else return none
+  if existing.kind is not :file { return none }
 
-  var lines = io.reader(path)
+  var lines = io.reader(path), is_fasta: Bool? = none
   while lines.read_line() is some(bytes) {
-    line = bytes.utf8_lossy()
-    if not line.is_blank() { return fasta.is_header(line.trim_prefix("\u{feff}")) }
+    if is_fasta is none { is_fasta = fasta.opens_with_header(bytes.utf8_lossy()) }
+    if is_fasta == true { return "a file of sequences" }
+    if bytes.has(0) or bytes.utf8() is none { return "a file that isn't UTF-8 text" }
   }
 
-  false
+  none
 }
 
 // This goes by what the file holds, since nothing says which files a pipe was fed from.
-fn refuse_to_overwrite(out: Path) {
-  is_data = holds_sequences(out) catch e {
+fn refuse_to_overwrite(out: Path?) {
+  path = out else return
+  protected = protected_data(path) catch e {
     fail Failure.write_failed("couldn't write the output: {e}")
   }
 
-  if is_data {
-    fail Failure.write_failed("the output would overwrite a file of sequences")
+  if protected is some(kind) {
+    fail Failure.write_failed("the output would overwrite {kind}")
+  }
+}
+
+fn write(out: Path?, output: Str) {
+  io.save_or_print(out, add => {
+    // A run can take minutes, and a file may have arrived since it began.
+    refuse_to_overwrite(out)
+    add(output)
+  }) catch io.Error(e) {
+    fail Failure.write_failed("couldn't write the output: {e}")
   }
 }
 
@@ -90,7 +103,7 @@ fn run(options: Options) {
 
   alignment = read_alignment(input)
   out = options.out?.path()
-  if out is some(path) { refuse_to_overwrite(path) }
+  refuse_to_overwrite(out)
 
   output = describe(alignment, options) catch e {
     fail Failure.bad_data(match e {
@@ -99,9 +112,7 @@ fn run(options: Options) {
     })
   }
 
-  io.save_or_print(out, add => add(output)) catch e {
-    fail Failure.write_failed("couldn't write the output: {e}")
-  }
+  write(out, output)
 }
 
 fn report_error(exit_code: u8, message: Str) -> u8 {

@@ -425,10 +425,11 @@ test "--out never replaces a file that the program could read" (start: List<Padd
   })
 }
 
-test "--out replaces an earlier result, or any other file" with scenarios {
+test "--out replaces an earlier result, or an empty file" with scenarios {
   with_tool(() => {
     picture = run_command("herd.fasta").stdout
-    for earlier in [concat([picture]), concat([herd_report]), [], concat(["\n\n"]), [0x89, '>']] {
+    limits = run_command("herd.fasta --reads").stdout
+    for earlier in [picture, herd_report, limits, "", "\n\n"] {
       scenarios.write_file("result", earlier)
       expect run_command("herd.fasta -o result") == CommandResult {}
       expect scenarios.read_file("result") == picture
@@ -502,14 +503,14 @@ test "data that arrives at any time before the save begins is left alone" with s
   arrival = each(concat([herd]), [0x1f, 0x8b])
   with_tool(() => {
     if has_earlier_result { scenarios.write_file("result", herd_report) }
-    files_before = file_count()
+    (files_before, earlier) = (file_count(), scenarios.read_file("result"))
     (outcome, was_in_time) = sim.pause_at_file_operation(
       operation,
       1m,
       () => run_command("herd.fasta -o result"),
       _ => {
-        // A save begins by making a hidden file.
-        is_in_time = file_count() == files_before
+        // A save begins by making a hidden file, and ends by giving that the result's name.
+        is_in_time = file_count() == files_before and scenarios.read_file("result") == earlier
         if is_in_time { scenarios.write_file("result", arrival) }
         is_in_time
       },

@@ -36,12 +36,20 @@ cat in.fasta | "$PROGRAM" -o in.fasta 2> err || code=$?
 [ "$code" = 3 ]
 grep -q ACGT in.fasta
 
+# And one that's unpacked into the program.
+gzip -c in.fasta > in.fasta.gz
+cp in.fasta.gz before.gz
+code=0
+gzip -dc in.fasta.gz | "$PROGRAM" -o in.fasta.gz 2> err || code=$?
+[ "$code" = 3 ]
+cmp in.fasta.gz before.gz
+
 # A stream isn't read to see what it holds.
 "$PROGRAM" in.fasta -o /dev/stdout | cmp - saved.svg
 "$PROGRAM" in.fasta -o /dev/stdout > stream.svg
 cmp stream.svg saved.svg
 
-# Any other file is replaced, whether the input is redirected or piped.
+# Other text is replaced, whether the input is redirected or piped.
 echo old > other.svg
 "$PROGRAM" -o other.svg < in.fasta
 cmp other.svg saved.svg
