@@ -14,6 +14,10 @@ the network, and draws the result as SVG.
 
 In a browser, point at a circle to see its animals, or at a link to see its changes.
 
+Up to 20 wild sites get colors that can be told apart, and the first eight suit most color-blind
+readers. With more than 20, some look alike. To tell those apart, point at a circle or use
+`--report`, which both name each variant's sites, or [merge sites](#merging-sites) down to 20.
+
 ## Running it
 
     stet build -o tmp/variant-network
@@ -207,6 +211,8 @@ of links that joins them, as src/joining.stet defines.
 - Writing the SVG and the report: circles' sizes, slices and their colors, labels, the table, the
   key and the heading, with its warning that animals differ at positions left out. test/audit.py
   reads the built program's SVG back, and checks it against the input.
+- That the colors of up to 20 wild sites are at least 0.1 apart in OKLab, where black to white is 1.
+  Each is as far from any gray, and at least 0.15 from the ring's red.
 - That the report names every animal that's set aside, with its unknowns and the variants it fits,
   and names those that may hold an absent variant.
 - That the kept animals alone give the very same network, and that a limit which sets none aside

@@ -3,9 +3,12 @@ import colors { Color }
 import math { tau }
 import ./sites { Site }
 
-// These stay distinct for most color-blind readers, and leave red for the rings.
+// Any two of these are at least 0.1 apart in OKLab, and they leave red for the rings. The first
+// eight also stay distinct for most color-blind readers.
 const first_wild = [
   "#0072b2", "#e69f00", "#009e73", "#cc79a7", "#56b4e9", "#f0e442", "#6a3d9a", "#8c510a",
+  "#005000", "#fab4fa", "#78f0fa", "#141eaa", "#50be00", "#5afa78", "#b432aa", "#780050",
+  "#0ad2aa", "#b46efa", "#a08200", "#645af0",
 ]
 
 pub fn of(sites: [Site]) -> List<Color> {
