@@ -951,12 +951,26 @@ test "a merge that's malformed, repeated or chained is a bad option" with scenar
   })
 }
 
+fn merged_away(from: Str, to: Str) -> CommandResult {
+  refusal(1, "\"{from}\" was merged into \"{to}\", and --captive takes the names after merging")
+}
+
 test "--captive doesn't take a name that's merged away" with scenarios {
+  with_zoo = ">z1|Zoo\nACGT\n>c1|Captive\nACGT\n>n1|North\nACGA\n"
   with_tool(() => {
-    expect run_command("herd.fasta --merge South=Zoo -c South")
-      == refusal(1, "no sample is from \"South\": name each captive site with --captive")
-    expect run_command("herd.fasta --merge Captive=Zoo")
-      == refusal(1, "no sample is from \"captive\": name each captive site with --captive")
+    expect run_command("herd.fasta --merge South=Zoo -c South") == merged_away("South", "Zoo")
+    expect run_command("herd.fasta --merge Captive=Zoo") == merged_away("Captive", "Zoo")
+    expect run_command("--merge Zoo=Captive -c zoo --report", input: with_zoo)
+      == merged_away("Zoo", "Captive")
+    expect run_command("--merge Captive=Zoo --reads", input: ">c1|Captive\nACGT\n>n1|North\nACGA\n")
+      == merged_away("Captive", "Zoo")
+  })
+}
+
+test "that refusal spells the names as --merge does, and not as the input does" with scenarios {
+  with_tool(() => {
+    expect run_command("herd.fasta --merge North=Hills --merge 'SOUTH = captive' -c south")
+      == merged_away("SOUTH", "captive")
   })
 }
 
