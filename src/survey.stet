@@ -83,6 +83,13 @@ pub fn checked_sites(alignment: Alignment, captive_names: [Text], merges: Merges
     any animal in 0..alignment.samples.size { result.is_captive(animal) }
   }
 
+  // The user is never told that no sample is from a site that's in a header.
+  claim every name: Text {
+    if fails Error.no_such_site(name) {
+      every sample in alignment.samples { names.key(sample.site) != names.key(name) }
+    }
+  }
+
   // A misspelled captive site would count as wild, and its variants would seem to be missing.
   sites = Sites.of(alignment.samples, captive_names, merges)
   if captive_names.is_empty() and not sites.has(always_captive) {
