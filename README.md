@@ -92,6 +92,7 @@ headers said so. That goes for every output, and nothing in it mentions the merg
   first given, so the option also renames a site.
 - Names are matched as any site's are. The last `=` divides them, and spaces around each are dropped.
 - `--captive` takes the names as they are after merging, so `--merge Captive=Zoo` needs `-c Zoo`.
+  If a merge took away a captive site's name, the run exits with 1 and names that merge.
 - A FROM with no samples is refused, with exit code 1. So is merging the site named `captive` into a
   wild one, if that would put a ring on a variant that one of its kept animals carries.
 - A value with no `=` or with a blank name exits with 2. So does a site that's given twice as a
@@ -161,6 +162,7 @@ which are [only tested](#whats-only-tested), and which the rules below rely on:
 - Merging never changes which animals share a circle or are set aside, the intermediates, or any
   link or its number of ticks.
 - Merges are refused if a FROM has no samples, is given twice or is also a TO.
+- A captive site is never refused for having no samples if some header names it.
 
 **Rings and the headline**
 

@@ -47,8 +47,11 @@ pub fn are_independent(given: [Merge]) -> Bool {
   not given.any(merge => sources.has(names.key(merge.to)))
 }
 
-// `targets` has each TO as it's to be shown, by the key of its FROM.
-pub type Merges { targets: Map<Text, Text> = Map() }
+// `shown` is the merge's TO as it's to be shown.
+data Target { given: Merge, shown: Text }
+
+// `targets` are by the key of their FROM.
+pub type Merges { targets: Map<Text, Target> = Map() }
 
 pub const no_merges = Merges {}
 
@@ -84,7 +87,7 @@ pub fn Merges.of(given: [Merge], samples: [Sample]) -> Merges {
   }
 
   // A TO keeps its first spelling in the input, or else the first that it was given.
-  var targets = Map<Text, Text>()
+  var targets = Map<Text, Target>()
   for done, merge in given {
     invariant every key, name in spellings { names.key(name) == key }
     invariant every key, _ in targets {
@@ -92,10 +95,12 @@ pub fn Merges.of(given: [Merge], samples: [Sample]) -> Merges {
     }
 
     invariant every other in given[..done] {
-      targets.get(names.key(other.from)) is some(name) and names.key(name) == names.key(other.to)
+      targets.get(names.key(other.from)) is some(target)
+        and names.key(target.shown) == names.key(other.to)
     }
 
-    targets[names.key(merge.from)] = spellings.get_or_insert(names.key(merge.to), merge.to)
+    shown = spellings.get_or_insert(names.key(merge.to), merge.to)
+    targets[names.key(merge.from)] = Target { given: merge, shown }
   }
 
   Merges { targets }
@@ -111,5 +116,8 @@ pub spec fn follows(given: [Merge], site: Str, counted: Str) -> Bool {
 // Returns the site that an animal counts as being from, if its header says `site`.
 pub fn Merges.apply(self, site: Str) -> Text {
   if @targets.is_empty() { return site }
-  @targets.get(names.key(site)) else site
+  @targets.get(names.key(site))?.shown else site
 }
+
+// Returns the merge whose FROM is `site`, as it was given.
+pub fn Merges.with_from(self, site: Str) -> Merge? { @targets.get(names.key(site))?.given }

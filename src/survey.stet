@@ -2,7 +2,7 @@
 part proofs/survey
 
 import ./fasta { Alignment }
-import ./merges { Merges, no_merges }
+import ./merges { Merge, Merges, no_merges }
 import ./names
 import ./sites { Sites, always_captive }
 import ./variants {
@@ -60,13 +60,20 @@ spec fn turns_wild(variant: Variant, alignment: Alignment, sites: Sites) -> Bool
     }
 }
 
-pub type Error = no_known_positions | no_such_site(Text) | no_captive_kept | captive_made_wild(Text)
+pub type Error =
+  | no_known_positions
+  | no_such_site(Text)
+  | merged_away(Merge)
+  | no_captive_kept
+  | captive_made_wild(Text)
 
 pub fn Error.message(self) -> Text {
   match self {
     :no_known_positions => "no position is known in every sample, so there's nothing to compare:"
       + " use --reads to choose a limit for --max-unknown"
     :no_such_site(name) => "no sample is from \"{name}\": name each captive site with --captive"
+    :merged_away(merge) => "\"{merge.from}\" was merged into \"{merge.to}\","
+      + " and --captive takes the names after merging"
     :no_captive_kept =>
       "every captive animal would be set aside: use --reads to choose a higher limit"
     :captive_made_wild(name) => "merging \"captive\" into \"{name}\" would put a ring on a variant"
@@ -93,14 +100,18 @@ pub fn checked_sites(alignment: Alignment, captive_names: [Text], merges: Merges
   // A misspelled captive site would count as wild, and its variants would seem to be missing.
   sites = Sites.of(alignment.samples, captive_names, merges)
   if captive_names.is_empty() and not sites.has(always_captive) {
-    fail Error.no_such_site(always_captive)
+    fail why_missing(always_captive, merges)
   }
 
   if captive_names.first_where(name => not sites.has(name)) is some(name) {
-    fail Error.no_such_site(name)
+    fail why_missing(name, merges)
   }
 
   sites
+}
+
+fn why_missing(site: Str, merges: Merges) -> Error {
+  if merges.with_from(site) is some(merge) { :merged_away(merge) } else { :no_such_site(site) }
 }
 
 spec fn lacks_a_captive_site(sites: Sites, captive_names: [Text]) -> Bool {

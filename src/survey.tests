@@ -215,7 +215,12 @@ test "a site that's merged into a captive one is captive" {
   expect merged("Farm", each("zoo", "Captive"), ">1|Farm\nC\n>2|Zoo\nA").absent_count() == 0
 }
 
-expect merged("Zoo", "Park", ">1|Zoo\nA\n>2|Captive\nA") fails :no_such_site("zoo")
+expect merged("Zoo", "Park", ">1|Zoo\nA\n>2|Captive\nA") fails :merged_away(Merge {
+  from: "Zoo",
+  to: "Park",
+})
+
+expect merged("Farm", "Park", ">1|Farm\nA\n>2|Captive\nA") fails :no_such_site("zoo")
 
 test "merging the site named captive away is refused just when a variant of its would be absent" {
   input = ">1|CAPTIVE\nAA\n>2|Zoo\nAA\n>3|North\nAG\n"
