@@ -112,6 +112,33 @@ test "a site may have a > in its name" with scenarios {
   })
 }
 
+test "a tab in a name is shown as a space, and a direction mark isn't shown" with scenarios {
+  input = ">c1|\u{200e}Captive\nACGT\n>RG\t01|Red\tGorge\nACGT\n>RG\u{200f}02|Red Gorge\nACGA\n"
+  stdout = """
+    1 of 2 variants is absent from captivity.
+    3 animals, compared at the 4 of 4 positions known in every sample.
+    Joining every variant takes 1 change.
+
+    Site       Animals  Variants  Not in captivity  Only here
+    Red Gorge        2         2                 1          1
+    Captive          1         1           captive          -
+
+    Variants
+      V1: 2 animals
+        Captive: c1
+        Red Gorge: RG 01
+      V2: 1 animal, absent from captivity
+        Red Gorge: RG02
+
+    Links
+      V1 to V2: 1 change (T4A)
+
+    """
+  with_tool(() => {
+    expect run_command("--report", input: input) == CommandResult { stdout }
+  })
+}
+
 test "--captive names more captive sites, and each has to have samples" with scenarios {
   with_tool(() => {
     expect run_command("herd.fasta -c north").stdout.contains("2 of 3 variants are absent")
