@@ -1023,6 +1023,42 @@ test "a new name can't send control characters to a terminal, or markup to a pic
   })
 }
 
+// Characters that can't be printed as they are, and some that can.
+table Oddity | typed: Str                         | shown: Str {
+  tab        | "\t"                               | " "
+  breaks     | "\u{b}\u{c}\u{85}\u{2028}\u{2029}" | "     "
+  marks      | "\u{61c}\u{200e}\u{200f}"          | ""
+  embeddings | "\u{202a}\u{202b}\u{202c}"         | ""
+  overrides  | "\u{202d}\u{202e}"                 | ""
+  isolates   | "\u{2066}\u{2067}\u{2068}\u{2069}" | ""
+  controls   | "\u{1}\u{1b}\u{1f}\u{7f}\u{9b}"    | "\u{fffd}\u{fffd}\u{fffd}\u{fffd}\u{fffd}"
+  printable  | " \u{a0}\u{ad}\u{200d}é\u{fffd}"   | " \u{a0}\u{ad}\u{200d}é\u{fffd}"
+}
+
+// Runs a herd whose every name has `inside` in it. A captive animal is set aside, and may hold the
+// absent variant, so names appear in every place that they can.
+fn run_with_names(inside: Str, options: Str) -> CommandResult {
+  input =
+    ">z{inside}1|Z{inside}oo\nAA\n>z{inside}2|Z{inside}oo\nAN\n>n{inside}1|N{inside}orth\nAC\n"
+      + ">s{inside}1|South\nNC\n"
+  run_command("-c 'Z{inside}oo' --merge 'South=H{inside}ills' {options}", input: input)
+}
+
+test "every output shows odd characters in a name as if the plain ones had been typed" (
+  more: List<Oddity>,
+) with scenarios {
+  oddities = [each(Oddity.all)] + more
+  (typed, shown) =
+    (oddities.map(odd => odd.typed).join(""), oddities.map(odd => odd.shown).join(""))
+  with_tool(() => {
+    for options in ["--max-unknown 0", "--max-unknown 0 --report", "--reads"] {
+      outcome = run_with_names(typed, options)
+      expect outcome.exit_code == 0 and outcome.stdout.contains("z{shown}2")
+      expect outcome == run_with_names(shown, options)
+    }
+  })
+}
+
 // Keeps those of the drawn merges that are allowed: each FROM has samples, and none is chained.
 fn allowed_merges(animals: [Animal], drawn: [(Site, Site?)]) -> Map<Text, Text> {
   var targets = Map<Text, Text>()
