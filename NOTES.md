@@ -53,6 +53,8 @@ The owner has settled these:
 ## Other rules that a user would notice
 - Names of sites and of animals are matched whatever their case, the kind or number of spaces
   between their words, and any invisible characters. A site is shown as first spelled.
+- In a name that's shown, each tab or line break becomes one space, so two tabs are two spaces.
+  Direction marks are dropped, and any other control character becomes `�`.
 - A merge from a site to itself is a bad option, even in another case, since the site is then both a
   FROM and a TO. So is the same merge given twice. A name of only invisible characters is blank.
 - A FROM with no samples is reported ahead of a misspelled captive site, which it may have caused,

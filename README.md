@@ -204,6 +204,7 @@ of links that joins them, as src/joining.stet defines.
   short and joined to another either keeps every animal or is refused.
 - Which names count as the same (those that differ only in case, spacing or invisible characters),
   and which of two comes first in the alphabet.
+- How every output shows a tab, a direction mark or another control character in a name.
 - Which bases each letter allows, and that an animal with exactly N unknowns is within the limit.
 - That a merge gives the very same output as editing the headers does, and how its TO is spelled.
   test/merged.py checks the first on 10,000 animals and 600 merges.

@@ -1,7 +1,7 @@
 // Describes the results in plain text.
-import printf
 import unicode
 import ./fasta { Alignment }
+import ./names
 import ./network { Network }
 import ./sites { Sites }
 import ./spanning { Link }
@@ -80,7 +80,7 @@ pub fn site_table(survey: Survey) -> List<List<Text>> {
       ["{holding.absent}", "{holding.only_here}"]
     }
 
-    name = printf.replace_control_chars(site.name)
+    name = names.shown(site.name)
     var row: List<Text> = [name, "{holding.animals}", "{holding.variants}", missing[0], missing[1]]
     if not survey.set_aside.is_empty() { row.push("{holding.set_aside}") }
     rows.push(row)
@@ -96,18 +96,21 @@ pub fn describe_variant(network: Network, index: Size) -> List<Text> {
   count = variant.animals.size.with_noun("animal", "animals")
   var lines: List<Text> = ["{network.name(index)}: {count}{status(survey, variant)}"]
   for site, animals in variant.animals.group_by(animal => survey.sites.of_animal[animal]) {
-    names = animals.map(animal => survey.alignment.samples[animal].animal).join(", ")
-    lines.push(printf.replace_control_chars("  {survey.sites.list[site].name}: {names}"))
+    lines.push("  {names.shown(survey.sites.list[site].name)}: {list_animals(survey, animals)}")
   }
 
   lines
 }
 
+fn list_animals(survey: Survey, animals: [Size]) -> Text {
+  animals.map(animal => names.shown(survey.alignment.samples[animal].animal)).join(", ")
+}
+
 fn status(survey: Survey, variant: Variant) -> Text {
   if not survey.is_absent_from_captivity(variant) { return "" }
-  holders = survey.possible_holders(variant).map(animal => survey.alignment.samples[animal].animal)
+  holders = survey.possible_holders(variant)
   if holders.is_empty() { return ", absent from captivity" }
-  ", absent from captivity, but may be held by {printf.replace_control_chars(holders.join(", "))}"
+  ", absent from captivity, but may be held by {list_animals(survey, holders)}"
 }
 
 // Lists each change as biologists write it, so A12G is an A that's a G at the link's other end, at
@@ -157,17 +160,17 @@ pub fn describe_read(alignment: Alignment, sites: Sites, animal: Size) -> Text {
   sample = alignment.samples[animal]
   site = sites.list[sites.of_animal[animal]]
   count = unknowns(sample).with_commas()
-  printf.replace_control_chars("{sample.animal} ({site.name}): {count} unknown")
+  "{names.shown(sample.animal)} ({names.shown(site.name)}): {count} unknown"
 }
 
 fn describe_set_aside(network: Network, animal: Size) -> Text {
   survey = network.survey
-  var names = List<Text>()
+  var labels = List<Text>()
   for index, variant in survey.variants {
-    if survey.fits(animal, variant) { names.push(network.name(index)) }
+    if survey.fits(animal, variant) { labels.push(network.name(index)) }
   }
 
-  fitted = if names.is_empty() { "no variant" } else { names.join(", ") }
+  fitted = if labels.is_empty() { "no variant" } else { labels.join(", ") }
   "{describe_read(survey.alignment, survey.sites, animal)}, fits {fitted}"
 }
 
