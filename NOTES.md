@@ -1,11 +1,7 @@
 # Notes
 
 ## Open questions about the spec
-**May `--merge` turn the site named `captive` wild?** Read as if the headers said so,
-`--merge Captive=North -c Zoo` would put rings on variants that the animals at Captive carry, which
-rule 8 forbids "whatever the options". The ticket doesn't name that rule, so it stands: such a run
-is refused with exit 1, but only if it would ring one of those variants. With `-c North` it works.
-In a run that isn't refused, those animals count as wild, so one that's set aside dashes no ring.
+None.
 
 The owner has settled these:
 - The network's length is that of the shortest tree that joins every variant and intermediate, so an
@@ -18,6 +14,9 @@ The owner has settled these:
 - The greedy search for intermediates is enough, and a huge star needs no new layout. README.md
   keeps both limits.
 - The words "known in every sample" stay when animals are set aside.
+- `--merge` may turn the site named `captive` wild, as in `--merge Captive=North -c Zoo`. Rule 8
+  stands, so the run is refused with exit 1 if it would ring a variant that those animals carry. In
+  a run that isn't refused they count as wild, so one that's set aside dashes no ring.
 
 ## Rules that must always hold
 1. Each animal is either counted in exactly one circle, in its own site's slice, or reported as set

@@ -33,8 +33,9 @@ example, whose data is made up:
     >ZOO01|Captive
     ACGTTNCG
 
-LF, CRLF and CR alone each end a line, in any mix. A `>` in an animal's name is refused, since that's
-how a file looks if it was cut short and joined to another. A site may have one, as in `Ridge >500m`.
+LF, CRLF and CR alone each end a line, in any mix. A `>` in an animal's name is refused, since a
+file looks like that if it was cut short and joined to another. A site may have one, as in
+`Ridge >500m`.
 
 A position is left out for every animal if any has `N`, `?`, `-` or another IUPAC ambiguity code
 there, unless you [set that animal aside](#poor-reads). The picture says how many positions were
@@ -59,7 +60,8 @@ is any name given to the option that has no samples, `captive` included, since a
 put rings on variants that captivity holds.
 
 It exits with 1 for a mistake in the data, 2 for a wrong option or a file that can't be read, and 3
-if the output can't be written. 200 variants take about a second, and 2,000 about a minute.
+if the output can't be written. 200 variants take about a second, and 2,000 about a minute. If they
+fit no family tree, as when a gene recombines, 2,000 can take 10 to 20 minutes.
 
 The search for intermediates is greedy, so a still shorter network may exist. A node with hundreds
 of links can make a picture that's too large to read, so use `--report` for those.
