@@ -190,6 +190,8 @@ proof fn merging_saves(tree: [Link], into: Size, links: [Link], at: Int) {
 
   rest = tree[..tree.size - 1]
   leaf = tree[tree.size - 1].b
+
+  // Merging raises none of the other links' bottlenecks, so it doesn't raise their total.
   sum_le(
     links.without(at),
     link => bottleneck(rest, merged(link.a, leaf, into), merged(link.b, leaf, into)),

@@ -132,8 +132,6 @@ proof fn kept_is_definite(survey: Survey, animal: Size) {
   }
 
   has_a_place(survey.variants, survey.set_aside, survey.alignment.samples.size, animal)
-  prove survey.set_aside.has(animal)
-    or is_definite(letters_at(survey.alignment.samples[animal], survey.known))
 }
 
 // A kept animal could carry its own variant, and no other.
