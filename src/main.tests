@@ -1126,3 +1126,150 @@ test "merging gives what editing the headers does, unless that rings a captive v
       == run_command("-c {zoo} -c {captive} --reads", input: edited)
   })
 }
+
+test "equally short links are all listed, and add nothing to the length" with scenarios {
+  input = ">s2|South\nCC\n>c1|Captive\nAA\n>n1|North\nAC\n>s1|South\nCA\n"
+  stdout = """
+    3 of 4 variants are absent from captivity.
+    4 animals, compared at the 2 of 2 positions known in every sample.
+    Joining every variant takes 3 changes.
+
+    Site     Animals  Variants  Not in captivity  Only here
+    South          2         2                 2          2
+    North          1         1                 1          1
+    Captive        1         1           captive          -
+
+    Variants
+      V1: 1 animal
+        Captive: c1
+      V2: 1 animal, absent from captivity
+        North: n1
+      V3: 1 animal, absent from captivity
+        South: s1
+      V4: 1 animal, absent from captivity
+        South: s2
+
+    Links
+      V1 to V2: 1 change (A2C)
+      V1 to V3: 1 change (A1C)
+      V2 to V4: 1 change (A1C)
+      V3 to V4: 1 change (A2C)
+
+    """
+  with_tool(() => {
+    expect run_command("--report", input: input) == CommandResult { stdout }
+  })
+}
+
+test "an intermediate's changes have the input's positions, past one that's left out"
+    with scenarios {
+  input = ">c1|Captive\nGCAA\n>n1|North\n-ACA\n>s1|South\nTAAC\n"
+  stdout = """
+    2 of 3 variants are absent from captivity.
+    3 animals, compared at the 3 of 4 positions known in every sample. Animals also differ at 1 of those left out.
+    Joining every variant takes 3 changes with 1 inferred intermediate, and 4 without.
+
+    Site     Animals  Variants  Not in captivity  Only here
+    North          1         1                 1          1
+    South          1         1                 1          1
+    Captive        1         1           captive          -
+
+    Variants
+      V1: 1 animal, absent from captivity
+        South: s1
+      V2: 1 animal, absent from captivity
+        North: n1
+      V3: 1 animal
+        Captive: c1
+
+    Links
+      V1 to i1: 1 change (C4A)
+      V2 to i1: 1 change (C3A)
+      V3 to i1: 1 change (C2A)
+
+    """
+  with_tool(() => {
+    expect run_command("--report", input: input) == CommandResult { stdout }
+  })
+}
+
+test "sites that tie are in alphabetical order, each as it was first spelled" with scenarios {
+  input = ">gb|7|Zebra\nac\ngt\n>e1|Ezo\nAC GT\n>c1|CAPTIVE\nACGT\n>d1|de Hoop\nACGT\n>d2|DE  HOOP\nacgt\n>e2|Érable\nACGT\n"
+  stdout = """
+    Every sampled variant is held in captivity.
+    6 animals, compared at the 4 of 4 positions known in every sample.
+    Joining every variant takes 0 changes.
+
+    Site     Animals  Variants  Not in captivity  Only here
+    de Hoop        2         1                 0          0
+    Érable         1         1                 0          0
+    Ezo            1         1                 0          0
+    Zebra          1         1                 0          0
+    CAPTIVE        1         1           captive          -
+
+    Variants
+      V1: 6 animals
+        Zebra: gb|7
+        Ezo: e1
+        CAPTIVE: c1
+        de Hoop: d1, d2
+        Érable: e2
+
+    """
+  with_tool(() => {
+    expect run_command("--report", input: input) == CommandResult { stdout }
+  })
+}
+
+test "an animal that's listed twice is refused, even in another case and site" with scenarios {
+  with_tool(() => {
+    expect run_command(
+      "--report",
+      input: ">RG1|North\nACGT\n>c1|Captive\nACGT\n>rg1|Captive\nACGT\n",
+    ) == refusal(1, "line 5: this animal is also on line 1")
+  })
+}
+
+test "sequences of different lengths are refused" with scenarios {
+  with_tool(() => {
+    expect run_command("--report", input: ">c1|Captive\nACGT\n>n1|North\nACG\n")
+      == refusal(1, "line 3: the sequences aren't aligned: this has length 3, and the first has 4")
+  })
+}
+
+test "a merge can't ring a captive variant, even if the zoo has the wild site's" with scenarios {
+  input = ">c1|Captive\nACGA\n>z1|Zoo\nACGT\n>n1|North\nACGT\n"
+  with_tool(() => {
+    expect run_command("--merge Captive=North -c Zoo --report", input: input) == refusal(
+      1,
+      "merging \"captive\" into \"North\" would put a ring on a variant that captivity holds:"
+        + " name \"North\" with --captive",
+    )
+  })
+}
+
+test "--reads has no counts at a limit where a merge would be refused" with scenarios {
+  input = ">z1|Zoo\nACGT\n>c1|Captive\nACGA\n>n1|North\nTCGN\n"
+  stdout = """
+    Limit  Animals  Positions  Variants  Not in captivity
+        0        -          -         -                 -
+        1        3          3         2                 1
+
+    Reads
+      n1 (North): 1 unknown
+
+    """
+  with_tool(() => {
+    expect run_command("--merge Captive=North -c Zoo --reads", input: input)
+      == CommandResult { stdout }
+  })
+}
+
+test "a sequencer's trace, which starts as text, isn't overwritten" with scenarios {
+  with_tool(() => {
+    scenarios.write_file("trace.ab1", "ABIF\n\u{0}e")
+    expect run_command("-o trace.ab1", input: ">c1|Captive\nACGT\n>n1|North\nACGA\n")
+      == refusal(3, over_binary)
+    expect scenarios.read_file("trace.ab1") == "ABIF\n\u{0}e"
+  })
+}
