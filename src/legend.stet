@@ -5,6 +5,7 @@ import unicode
 import vectors { vec2 }
 import ./figure { Figure, Ring, diamond_radius, ring_offset }
 import ./geometry { Point }
+import ./holdings
 import ./marks { tick_length }
 import ./report
 import ./survey { Survey }
@@ -62,7 +63,7 @@ fn site_table(survey: Survey, site_colors: [Color]) -> Panel {
     left += width + column_gap
   }
 
-  for index, holding in survey.holdings() {
+  for index, holding in holdings.of(survey) {
     center = vec2(7.0, row_height * F64(index + 1) + 10.5)
     parts.push(svg.slice(center, 7.0, 0.0, 1.0, site_colors[holding.site]))
   }

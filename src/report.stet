@@ -1,6 +1,7 @@
 // Describes the results in plain text.
 import unicode
 import ./fasta { Alignment }
+import ./holdings
 import ./names
 import ./network { Network }
 import ./sites { Sites }
@@ -68,11 +69,11 @@ pub fn coverage(survey: Survey) -> Text {
   "{compared} Animals also differ at {hidden.with_commas()} of those left out."
 }
 
-// Returns a heading row, and then a row for each of `survey.holdings()`.
+// Returns a heading row, and then a row for each of `holdings.of(survey)`.
 pub fn site_table(survey: Survey) -> List<List<Text>> {
   var rows: List<List<Text>> = [["Site", "Animals", "Variants", "Not in captivity", "Only here"]]
   if not survey.set_aside.is_empty() { rows[0].push("Set aside") }
-  for holding in survey.holdings() {
+  for holding in holdings.of(survey) {
     site = survey.sites.list[holding.site]
     missing: List<Text> = if site.is_captive {
       ["captive", "-"]

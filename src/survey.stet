@@ -256,125 +256,6 @@ pub fn Survey.absent_count(self) -> Int {
   @variants.count(variant => @is_absent_from_captivity(variant))
 }
 
-// What one site holds. `absent` counts its variants that captivity lacks, and `only_here` those of
-// them that no other site has. `animals` doesn't include those that are set aside.
-pub data Holding {
-  site: Size,
-  animals: Int = 0,
-  variants: Int = 0,
-  absent: Int = 0,
-  only_here: Int = 0,
-  set_aside: Int = 0,
-}
-
-// The wild sites come first, led by those that have the most to add to captivity.
-pub fn Survey.holdings(self) -> List<Holding> {
-  claim result.size == @sites.list.size
-  claim every site in 0..@sites.list.size { result.count(holding => holding.site == site) == 1 }
-  claim every holding in result {
-    holding.site < @sites.list.size and @is_tally(holding, @variants)
-  }
-
-  claim every holding in result {
-    holding.animals + holding.set_aside == @sites.of_animal.count(site => site == holding.site)
-  }
-
-  claim every later in 0..result.size {
-    every earlier in 0..later { not @outranks(result[later], result[earlier]) }
-  }
-
-  claim every holding in result { @is_modest(holding) }
-
-  set_aside = @sites.shares(@set_aside)
-  var holdings =
-    List.filled_by(@sites.list.size, site => Holding { site, set_aside: set_aside[site] })
-  for done, variant in @variants {
-    invariant holdings.size == @sites.list.size
-    invariant every site, holding in holdings {
-      holding.site == site and @is_tally(holding, @variants[..done])
-    }
-
-    spec before = holdings
-    is_absent = @is_absent_from_captivity(variant)
-    shares = @sites.shares(variant.animals)
-    for site, share in shares {
-      invariant holdings.size == @sites.list.size
-      invariant every other in 0..site {
-        has_added(before[other], holdings[other], shares[other], variant.animals.size, is_absent)
-      }
-
-      invariant every other in site..holdings.size { holdings[other] == before[other] }
-
-      if share == 0 { continue }
-      edit holding = holdings[site]
-      holding.animals += share
-      holding.variants += 1
-      holding.absent += Int(is_absent)
-      holding.only_here += Int(is_absent and share == variant.animals.size)
-    }
-
-    prove every site, holding in holdings { @is_tally(holding, @variants[..done + 1]) } by {
-      tally_grows(self, done, before[site], holding, shares[site], is_absent)
-    }
-  }
-
-  prove every holding in holdings {
-    holding.animals + holding.set_aside == @sites.of_animal.count(site => site == holding.site)
-      and @is_modest(holding)
-  } by {
-    whole_tally(self, holding)
-  }
-
-  holdings.sorted_by(holding => {
-    site = @sites.list[holding.site]
-    (site.is_captive, -holding.absent, -holding.only_here, names.sort_key(site.name))
-  })
-}
-
-// Whether `holding` has the right counts for its site, among these variants.
-spec fn Survey.is_tally(self, holding: Holding, among: [Variant]) -> Bool {
-  site = holding.site
-  holding.animals == among.sum(variant => variant.animals.count(animal => @is_from(animal, site)))
-    and holding.set_aside == @set_aside.count(animal => @is_from(animal, site))
-    and holding.variants == among.count(variant => @is_held_at(variant, site))
-    and holding.absent == among.count(variant => @is_held_at(variant, site) and @is_wild(variant))
-    and holding.only_here == among.count(variant => {
-      @is_held_at(variant, site)
-        and @is_wild(variant)
-        and every animal in variant.animals { @is_from(animal, site) }
-    })
-}
-
-spec fn Survey.is_from(self, animal: Size, site: Int) -> Bool {
-  @sites.of_animal.get(animal) == site
-}
-
-spec fn Survey.is_held_at(self, variant: Variant, site: Int) -> Bool {
-  any animal in variant.animals { @is_from(animal, site) }
-}
-
-// No captive site holds the variant.
-spec fn Survey.is_wild(self, variant: Variant) -> Bool {
-  every index, site in @sites.list { not (site.is_captive and @is_held_at(variant, index)) }
-}
-
-// A site is never said to have more to add than it has, and a captive one has nothing to add.
-spec fn Survey.is_modest(self, holding: Holding) -> Bool {
-  site = @sites.list.get(holding.site) else return false
-  0 <= holding.only_here <= holding.absent <= holding.variants <= holding.animals
-    and if site.is_captive { holding.absent == 0 }
-}
-
-// Whether `a` has to come before `b` in the table of sites.
-spec fn Survey.outranks(self, a: Holding, b: Holding) -> Bool {
-  site_a = @sites.list.get(a.site) else return false
-  site_b = @sites.list.get(b.site) else return false
-  if site_a.is_captive != site_b.is_captive { return site_b.is_captive }
-  if a.absent != b.absent { return a.absent > b.absent }
-  if a.only_here != b.only_here { return a.only_here > b.only_here }
-  names.sort_key(site_a.name) < names.sort_key(site_b.name)
-}
-
 // Counts the positions that were left out although no one base fits every kept animal there.
 // Variety at those is missing from the network, so the user should hear of them.
 pub fn Survey.hidden_differences(self) -> Int {

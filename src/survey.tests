@@ -1,6 +1,7 @@
 import unicode
 import ./fasta
 import ./herds { Animal }
+import ./holdings { Holding }
 import ./merges { Merge }
 import ./patchy { Read }
 
@@ -67,7 +68,7 @@ test "sites are matched whatever their case, and ranked by what they'd add" {
     GA
     """)
   expect survey.sites.list.map(site => site.name) == ["X", "East", "West"]
-  expect survey.holdings() == [
+  expect holdings.of(survey) == [
     Holding { site: 2, animals: 4, variants: 3, absent: 2, only_here: 1 },
     Holding { site: 1, animals: 1, variants: 1, absent: 1 },
     Holding { site: 0, animals: 2, variants: 2 },
@@ -179,7 +180,7 @@ test "a limit keeps the model's animals and positions" (first: [Read; 5], others
   expect survey.known.map(position => Int(position)) == expected.compared
   expect survey.set_aside.map(animal => animals[animal]) == expected.set_aside
   expect survey.kept_count() == expected.kept.size
-  for holding in survey.holdings() {
+  for holding in holdings.of(survey) {
     name = survey.sites.list[holding.site].name
     expect holding.animals == expected.kept.count(animal => animal.site.name == name)
     expect holding.set_aside == expected.set_aside.count(animal => animal.site.name == name)
@@ -205,7 +206,7 @@ fn merged(from: Str, to: Str, text: Str, limit: Limit? = none) -> Survey {
 test "merged sites have one row, with the variants that only they have" {
   survey = merged("east", "WEST", ">1|East\nC\n>2|Zoo\nA\n>3|West\nC")
   expect survey.sites.list.map(site => site.name) == ["West", "Zoo"]
-  expect survey.holdings() == [
+  expect holdings.of(survey) == [
     Holding { site: 0, animals: 2, variants: 1, absent: 1, only_here: 1 },
     Holding { site: 1, animals: 1, variants: 1 },
   ]
