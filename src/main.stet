@@ -2,6 +2,7 @@
 import cli
 import io
 import system
+import ./captivity
 import ./fasta
 import ./merges { Merge, Merges, are_independent }
 import ./network { Network }
@@ -108,6 +109,7 @@ fn run(options: Options) {
   output = describe(alignment, options) catch e {
     fail Failure.bad_data(match e {
       merges.NoSuchSite(missing) => missing.message()
+      captivity.MissingSite(missing) => missing.message()
       survey.Error(reason) => reason.message()
     })
   }

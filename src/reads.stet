@@ -1,16 +1,15 @@
 // The text of --reads: what each limit on unknowns would yield, and which animals have unknowns.
 import unicode
+import ./captivity { checked_sites }
 import ./fasta { Alignment }
 import ./merges { Merges, no_merges }
 import ./report
-import ./survey { Survey, checked_sites }
+import ./survey { Survey }
 import ./variants { Limit, unknowns }
 
 // This makes the survey that a run at the limit would, so that the two can't disagree.
 fn row(alignment: Alignment, captive_names: [Text], limit: Limit, merges: Merges) -> List<Text> {
-  surveyed = Survey.of(alignment, captive_names, limit, merges) catch :no_known_positions
-      | :no_captive_kept
-      | :captive_made_wild(_) {
+  surveyed = Survey.of(alignment, captive_names, limit, merges) catch survey.Error(_) {
     return ["{limit}", "-", "-", "-", "-"]
   }
 

@@ -1,8 +1,12 @@
 // What the samples show: which variants there are, who carries them, and which captivity lacks.
 part proofs/survey
 
+import ./captivity {
+  checked_sites, is_wrongly_absent_spec, lacks_a_captive_site, merge_rings_a_captive,
+  merge_rings_a_captive_spec,
+}
 import ./fasta { Alignment }
-import ./merges { Merge, Merges, no_merges }
+import ./merges { Merges, no_merges }
 import ./names
 import ./sites { Sites, always_captive }
 import ./variants {
@@ -43,80 +47,25 @@ pub type Survey {
   claim every animal, sample in @alignment.samples {
     if names.key(@merges.apply(sample.site)) == names.key("captive") { @sites.is_captive(animal) }
   }
-  claim every variant in @variants { not turns_wild(variant, @alignment, @sites) }
+  claim every variant in @variants { not is_wrongly_absent_spec(variant, @alignment, @sites) }
 
 // The variants and the animals set aside, which depend on no site.
 spec fn grouping(alignment: Alignment, known: [Size]) -> (List<Variant>, List<Size>) {
   variants.group(alignment.samples.map(sample => letters_at(sample, known)))
 }
 
-// An animal whose header says "captive" carries the variant, and yet no captive site has it.
-spec fn turns_wild(variant: Variant, alignment: Alignment, sites: Sites) -> Bool {
-  (any animal in variant.animals {
-    alignment.samples.get(animal) is some(sample) and names.key(sample.site) == names.key("captive")
-  })
-    and every animal in variant.animals {
-      animal < sites.of_animal.size and not sites.is_captive(animal)
-    }
-}
-
-pub type Error =
-  | no_known_positions
-  | no_such_site(Text)
-  | merged_away(Merge)
-  | no_captive_kept
-  | captive_made_wild(Text)
+// These refusals depend on the limit, unlike those of `checked_sites`.
+pub type Error = no_known_positions | no_captive_kept | captive_made_wild(Text)
 
 pub fn Error.message(self) -> Text {
   match self {
     :no_known_positions => "no position is known in every sample, so there's nothing to compare:"
       + " use --reads to choose a limit for --max-unknown"
-    :no_such_site(name) => "no sample is from \"{name}\": name each captive site with --captive"
-    :merged_away(merge) => "\"{merge.from}\" was merged into \"{merge.to}\","
-      + " and --captive takes the names after merging"
     :no_captive_kept =>
       "every captive animal would be set aside: use --reads to choose a higher limit"
     :captive_made_wild(name) => "merging \"captive\" into \"{name}\" would put a ring on a variant"
       + " that captivity holds: name \"{name}\" with --captive"
   }
-}
-
-// `captive_names` are in addition to the site named "captive", which is needed if there are none.
-pub fn checked_sites(alignment: Alignment, captive_names: [Text], merges: Merges) -> Sites {
-  claim fails
-    == lacks_a_captive_site(Sites.of(alignment.samples, captive_names, merges), captive_names)
-  claim if succeeds { result == Sites.of(alignment.samples, captive_names, merges) }
-  claim if succeeds {
-    any animal in 0..alignment.samples.size { result.is_captive(animal) }
-  }
-
-  // The user is never told that no sample is from a site that's in a header.
-  claim every name: Text {
-    if fails Error.no_such_site(name) {
-      every sample in alignment.samples { names.key(sample.site) != names.key(name) }
-    }
-  }
-
-  // A misspelled captive site would count as wild, and its variants would seem to be missing.
-  sites = Sites.of(alignment.samples, captive_names, merges)
-  if captive_names.is_empty() and not sites.has(always_captive) {
-    fail why_missing(always_captive, merges)
-  }
-
-  if captive_names.first_where(name => not sites.has(name)) is some(name) {
-    fail why_missing(name, merges)
-  }
-
-  sites
-}
-
-fn why_missing(site: Str, merges: Merges) -> Error {
-  if merges.with_from(site) is some(merge) { :merged_away(merge) } else { :no_such_site(site) }
-}
-
-spec fn lacks_a_captive_site(sites: Sites, captive_names: [Text]) -> Bool {
-  (captive_names.is_empty() and not sites.has("captive"))
-    or any name in captive_names { not sites.has(name) }
 }
 
 // With no limit, every animal is kept.
@@ -133,10 +82,12 @@ pub fn Survey.of(
         not (Sites.of(alignment.samples, captive_names, merges).is_captive(animal)
           and is_definite(letters_at(sample, known_positions(alignment, limit))))
       })
-      or (names.key(merges.apply("captive")) != names.key("captive")
-        and any variant in grouping(alignment, known_positions(alignment, limit)).0 {
-          turns_wild(variant, alignment, Sites.of(alignment.samples, captive_names, merges))
-        }))
+      or merge_rings_a_captive_spec(
+        grouping(alignment, known_positions(alignment, limit)).0,
+        alignment,
+        Sites.of(alignment.samples, captive_names, merges),
+        merges,
+      ))
 
   claim if succeeds {
     result.alignment == alignment
@@ -185,8 +136,7 @@ pub fn Survey.of(
 
   // Whatever the options, a variant that the site named "captive" holds is never called absent.
   captive_site = merges.apply(always_captive)
-  if names.key(captive_site) != names.key(always_captive)
-      and found.any(variant => is_made_wild(variant, alignment, sites)) {
+  if merge_rings_a_captive(found, alignment, sites, merges) {
     fail Error.captive_made_wild(captive_site)
   }
 
@@ -200,17 +150,9 @@ pub fn Survey.of(
     }
   }
 
-  prove every variant in found { not turns_wild(variant, alignment, sites) }
+  prove every variant in found { not is_wrongly_absent_spec(variant, alignment, sites) }
 
   Survey { alignment, limit, merges, known, variants: found, set_aside, sites }
-}
-
-fn is_made_wild(variant: Variant, alignment: Alignment, sites: Sites) -> Bool {
-  claim result == turns_wild(variant, alignment, sites)
-
-  if variant.animals.any(animal => sites.is_captive(animal)) { return false }
-  captive_key = names.key(always_captive)
-  variant.animals.any(animal => names.key(alignment.samples[animal].site) == captive_key)
 }
 
 pub fn Survey.is_absent_from_captivity(self, variant: Variant) -> Bool {
