@@ -26,6 +26,12 @@ pub fn checked_sites(alignment: Alignment, captive_names: [Text], merges: Merges
     any animal in 0..alignment.samples.size { result.is_captive(animal) }
   }
 
+  claim if succeeds {
+    every animal, sample in alignment.samples {
+      if names.key(merges.apply(sample.site)) == names.key("captive") { result.is_captive(animal) }
+    }
+  }
+
   // The user is never told that no sample is from a site that's in a header.
   claim every name: Text {
     if fails MissingSite.no_such_site(name) {

@@ -75,26 +75,21 @@ pub fn Survey.of(
   limit: Limit? = none,
   merges: Merges = no_merges,
 ) -> Survey {
+  spec compared = known_positions(old alignment, limit)
+  spec merged_sites = Sites.of((old alignment).samples, captive_names, merges)
+  spec kept = grouping(old alignment, compared).0
   claim fails
-    == (known_positions(alignment, limit).is_empty()
-      or lacks_a_captive_site(Sites.of(alignment.samples, captive_names, merges), captive_names)
-      or (limit is not none and every animal, sample in alignment.samples {
-        not (Sites.of(alignment.samples, captive_names, merges).is_captive(animal)
-          and is_definite(letters_at(sample, known_positions(alignment, limit))))
-      })
-      or merge_rings_a_captive_spec(
-        grouping(alignment, known_positions(alignment, limit)).0,
-        alignment,
-        Sites.of(alignment.samples, captive_names, merges),
-        merges,
-      ))
+    == (compared.is_empty()
+      or lacks_a_captive_site(merged_sites, captive_names)
+      or (limit is not none and sets_every_captive_aside(alignment, compared, merged_sites))
+      or merge_rings_a_captive_spec(kept, alignment, merged_sites, merges))
 
   claim if succeeds {
     result.alignment == alignment
       and result.limit == limit
       and result.merges == merges
-      and result.sites == Sites.of(alignment.samples, captive_names, merges)
-      and result.known == known_positions(alignment, limit)
+      and result.sites == merged_sites
+      and result.known == compared
       and is_grouping(
         result.variants,
         result.set_aside,
@@ -106,53 +101,24 @@ pub fn Survey.of(
   if known.is_empty() { fail Error.no_known_positions }
 
   sites = checked_sites(alignment, captive_names, merges)
-  sequences = alignment.samples.map(sample => letters_at(sample, known))
-  (found, set_aside) = variants.group(sequences)
-  prove every variant in found {
-    variant.sequence == sequences[variant.animals[0]] and variant.sequence.size == known.size
-  }
-
-  prove every animal, sample in alignment.samples {
-    if is_within(sample, limit) { is_definite(sequences[animal]) }
-  } by {
-    within_is_definite(alignment, limit, animal)
-  }
-
-  prove every animal in 0..sequences.size {
-    is_definite(sequences[animal]) == any variant in found { variant.animals.has(animal) }
-  } by {
-    has_a_place(found, set_aside, sequences.size, animal)
-  }
-
-  prove every animal in set_aside {
-    any position in known { not "ACGT".has(alignment.samples[animal].letters[position]) }
-  }
-
+  (found, set_aside) = variants.group(alignment.samples.map(sample => letters_at(sample, known)))
+  proof who_is_kept(alignment, limit, found, set_aside)
   if not found.any(variant => variant.animals.any(animal => sites.is_captive(animal))) {
     fail Error.no_captive_kept
   }
 
-  prove found == grouping(alignment, known).0
-
-  // Whatever the options, a variant that the site named "captive" holds is never called absent.
-  captive_site = merges.apply(always_captive)
+  prove found == kept  // The proof of `fails` takes a long search without this.
   if merge_rings_a_captive(found, alignment, sites, merges) {
-    fail Error.captive_made_wild(captive_site)
+    fail Error.captive_made_wild(merges.apply(always_captive))
   }
-
-  prove every animal, sample in alignment.samples {
-    if names.key(merges.apply(sample.site)) == names.key("captive") { sites.is_captive(animal) }
-  }
-
-  prove if names.key(captive_site) == names.key("captive") {
-    every animal, sample in alignment.samples {
-      if names.key(sample.site) == names.key("captive") { sites.is_captive(animal) }
-    }
-  }
-
-  prove every variant in found { not is_wrongly_absent_spec(variant, alignment, sites) }
 
   Survey { alignment, limit, merges, known, variants: found, set_aside, sites }
+}
+
+spec fn sets_every_captive_aside(alignment: Alignment, known: [Size], sites: Sites) -> Bool {
+  every animal, sample in alignment.samples {
+    not (sites.is_captive(animal) and is_definite(letters_at(sample, known)))
+  }
 }
 
 pub fn Survey.is_absent_from_captivity(self, variant: Variant) -> Bool {

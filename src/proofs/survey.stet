@@ -1,6 +1,35 @@
 // What follows from an animal's being kept, or set aside.
 part of survey
 
+// The animals in `found` are those that are known at every compared position, which includes all
+// that are within the limit.
+proof fn who_is_kept(alignment: Alignment, limit: Limit?, found: [Variant], set_aside: [Size]) {
+  spec known = known_positions(alignment, limit)
+  spec sequences = alignment.samples.map(sample => letters_at(sample, known))
+
+  require is_grouping(found, set_aside, sequences)
+
+  claim every variant in found {
+    variant.sequence == sequences[variant.animals[0]] and variant.sequence.size == known.size
+  }
+
+  claim every animal, sample in alignment.samples {
+    if is_within(sample, limit) { is_definite(sequences[animal]) }
+  } by {
+    within_is_definite(alignment, limit, animal)
+  }
+
+  claim every animal in 0..sequences.size {
+    is_definite(sequences[animal]) == any variant in found { variant.animals.has(animal) }
+  } by {
+    has_a_place(found, set_aside, sequences.size, animal)
+  }
+
+  claim every animal in set_aside {
+    any position in known { not "ACGT".has(alignment.samples[animal].letters[position]) }
+  }
+}
+
 proof fn within_is_definite(alignment: Alignment, limit: Limit?, animal: Size) {
   require animal < alignment.samples.size
   claim if is_within(alignment.samples[animal], limit) {
