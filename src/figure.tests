@@ -1,8 +1,5 @@
 import vectors { vec2 }
-import ./fasta
-import ./survey { Survey }
-
-fn network_of(text: Str) -> Network { Network.of(Survey.of(fasta.parse(text), ["zoo"])) }
+import ./fixtures { network_of }
 
 test "a rare variant's circle stays larger than a diamond, beside a very common one" {
   common = each(1, 100, 2500)

@@ -1,5 +1,5 @@
 // Small herds, for generated tests. They have few sites and positions, so animals often match.
-import ./fasta
+import ./fixtures
 import ./survey { Survey }
 
 pub type Base = a | c | g | t
@@ -35,7 +35,7 @@ pub fn survey_of(animals: [Animal]) -> Survey {
     text.add(">{index}|{animal.site.name}\n{animal.letters()}\n")
   }
 
-  Survey.of(fasta.parse(text), ["captive"])
+  fixtures.survey_of(text, captive: ["captive"])
 }
 
 // The model's distance, straight from the spec: the positions at which two animals differ, among

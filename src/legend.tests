@@ -1,10 +1,10 @@
-import ./fasta
+import ./fixtures { survey_of }
 import ./fonts
 
 test "a long name in capitals doesn't cover its count of animals" {
   // Chromium draws this name 400 pixels wide, from x = 22.
   name = "WARRUMBUNGLE NATIONAL PARK WESTERN WOMBAT GORGE"
-  survey = Survey.of(fasta.parse(">a|{name}\nA"), [name])
+  survey = survey_of(">a|{name}\nA", captive: [name])
   parts = site_table(survey, [colors.rgb(0, 0, 0)]).parts.map(part => part.text())
   count = parts.first_where(part => part.contains("right cell")) else panic("there's a count")
   right_edge = count.split('"').get(3)?.to_float() else panic("x follows the class")

@@ -53,8 +53,6 @@ data Target { given: Merge, shown: Text }
 // `targets` are by the key of their FROM.
 pub type Merges { targets: Map<Text, Target> = Map() }
 
-pub const no_merges = Merges {}
-
 pub data NoSuchSite { name: Text }
 
 pub fn NoSuchSite.message(self) -> Text { "no sample is from \"{@name}\", so it can't be merged" }
@@ -69,7 +67,7 @@ pub fn Merges.of(given: [Merge], samples: [Sample]) -> Merges {
     every sample in samples { follows(given, sample.site, result.apply(sample.site)) }
   }
 
-  if given.is_empty() { return no_merges }
+  if given.is_empty() { return Merges {} }
 
   var spellings = Map<Text, Text>()
   for done, sample in samples {

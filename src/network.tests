@@ -1,4 +1,4 @@
-import ./fasta
+import ./fixtures { network_of, survey_of }
 import ./herds { Animal }
 import ./model
 import ./patchy { Read }
@@ -30,10 +30,10 @@ test "the network is the one that the kept animals alone give" (
 ) {
   (animals, limit) = (patchy.herd(first, others), each(0..=4))
   kept = patchy.at_limit(animals, limit)?.kept else return
-  limited = Network.of(Survey.of(fasta.parse(patchy.fasta_of(animals)), ["zoo"], limit))
+  limited = network_of(patchy.fasta_of(animals), limit: limit)
 
   captive_names = kept.filter(animal => animal.is_captive()).map(animal => copy animal.site.name)
-  alone = Network.of(Survey.of(fasta.parse(patchy.fasta_of(kept)), captive_names))
+  alone = Network.of(survey_of(patchy.fasta_of(kept), captive: captive_names))
   expect limited.nodes == alone.nodes and limited.links == alone.links
   expect limited.survey.known == alone.survey.known
   expect limited.survey.hidden_differences() == alone.survey.hidden_differences()

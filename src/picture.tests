@@ -1,12 +1,9 @@
 // These tests read the finished SVG, as a viewer would.
-import ./fasta
+import ./fixtures { network_of }
 import ./fonts
 import ./geometry { Disc }
 import ./herds { Animal }
 import ./patchy { Read }
-import ./survey { Survey }
-
-fn picture_of(text: Str) -> Text { draw(Network.of(Survey.of(fasta.parse(text), ["zoo"]))) }
 
 fn between(text: Str, start: Str, end: Str) -> Str {
   rest = text.cut_text(start).1 else panic("no {start} in {text}")
@@ -135,7 +132,7 @@ test "each link joins its own nodes, and its ticks can be counted" (
 
 test "a long link has a tick for each change, and they can be counted" {
   changes = each(21, 25, 101, 300, 1200)
-  picture = picture_of(">1|zoo\n{"A".repeat(changes)}\n>2|wild\n{"G".repeat(changes)}")
+  picture = draw(network_of(">1|zoo\n{"A".repeat(changes)}\n>2|wild\n{"G".repeat(changes)}"))
   expect groups(picture, "link").map(link => paths(link, "tick").size) == [changes]
   expect_countable_ticks(picture)
 }
@@ -149,7 +146,7 @@ fn star(changes: [Int]) -> Text {
     text.add(">{leaf}|{site}\n{"A".repeat(before)}{"C".repeat(count)}{"A".repeat(after)}\n")
   }
 
-  picture_of(text)
+  draw(network_of(text))
 }
 
 // Strokes are up to 1.6 pixels wide, so those that are 2 apart have white between them.
@@ -262,21 +259,21 @@ fn expect_text_fits(picture: Str) {
 }
 
 test "the warning about positions left out fits in a small picture" {
-  picture = picture_of("""
+  picture = draw(network_of("""
     >c1|zoo
     AAAAAAAAAAAAAAAAAAAA
     >c2|zoo
     AAAAAAAAAANNNNNNNNNN
     >n1|North
     TAAAAAAAAACCCCCCCCCC
-    """)
+    """))
   expect picture.contains("Animals also differ at 10 of those left out.</text>")
   expect_text_fits(picture)
 }
 
 test "the longest headline fits in a small picture" {
   left_out = each(1, 4, 20_000)
-  picture = picture_of(">1|zoo\nA{"A".repeat(left_out)}\n>2|wild\nA{"N".repeat(left_out)}")
+  picture = draw(network_of(">1|zoo\nA{"A".repeat(left_out)}\n>2|wild\nA{"N".repeat(left_out)}"))
   expect picture.contains(" left out</text>")
   expect_text_fits(picture)
 }
@@ -284,7 +281,7 @@ test "the longest headline fits in a small picture" {
 test "a table of many sites, or of long names, fits in the picture" {
   name = each("w", "WOMBAT GORGE ".repeat(12))
   wild = List.filled_by(each(1, 40), site => ">{site}|{name}{site}\nC\n")
-  expect_text_fits(picture_of(">z|zoo\nA\n{wild.join("")}"))
+  expect_text_fits(draw(network_of(">z|zoo\nA\n{wild.join("")}")))
 }
 
 test "no text runs off the picture" (first: Animal, others: List<Animal>) {
@@ -292,7 +289,7 @@ test "no text runs off the picture" (first: Animal, others: List<Animal>) {
 }
 
 test "a circle's area and slices follow its animals" {
-  circles = groups(picture_of(">1|zoo\nA\n>2|x\nA\n>3|x\nA\n>4|x\nA\n>5|x\nC"), "variant")
+  circles = groups(draw(network_of(">1|zoo\nA\n>2|x\nA\n>3|x\nA\n>4|x\nA\n>5|x\nC")), "variant")
   expect circles.map(circle => copy between(circle.cut_text("outline").1 else "", " r=\"", "\""))
     == ["22.00", "11.00"]
 
@@ -310,25 +307,25 @@ test "a circle's area and slices follow its animals" {
 }
 
 test "names can't add markup" {
-  picture = picture_of(">a&b|zoo\nA\n>c\u{1}|<script>\nC")
+  picture = draw(network_of(">a&b|zoo\nA\n>c\u{1}|<script>\nC"))
   expect picture.contains("a&amp;b") and picture.contains("&lt;script&gt;")
   expect not picture.contains("<script") and not picture.contains("\u{1}")
 }
 
 test "each node is labeled, with its count if it has several animals" {
-  picture = picture_of(">1|zoo\nCAA\n>2|x\nCAA\n>3|x\nACA\n>4|x\nAAC")
+  picture = draw(network_of(">1|zoo\nCAA\n>2|x\nCAA\n>3|x\nACA\n>4|x\nAAC"))
   for label in ["V1 (2)", "V2", "V3", "i1"] { expect picture.count(">{label}</text>") == 1 }
 }
 
 test "the heading and the title say that positions were left out" {
-  picture = picture_of(">c1|zoo\nACGTACGT\n>c2|zoo\nACGTNNNN\n>n1|North\nACGTACGA")
+  picture = draw(network_of(">c1|zoo\nACGTACGT\n>c2|zoo\nACGTNNNN\n>n1|North\nACGTACGA"))
   headline = "Captivity holds every variant found, but 4 of 8 positions were left out"
   expect between(picture, "<title>", "</title>") == headline
   expect between(between(picture, "<text class=\"title\"", "</text>"), ">", "\n") == headline
 }
 
 test "the legend ranks the sites, each beside the color of its slices" {
-  picture = picture_of(">1|zoo\nA\n>2|East\nA\n>3|West\nC\n>4|West\nC")
+  picture = draw(network_of(">1|zoo\nA\n>2|East\nA\n>3|West\nC\n>4|West\nC"))
   expect picture.contains(">1 of 2 variants is absent from captivity</text>")
 
   cells = picture.split_text(" cell\"").map(piece => copy between(piece, ">", "<"))
@@ -341,17 +338,13 @@ test "the legend ranks the sites, each beside the color of its slices" {
 }
 
 test "a circle's count has commas from 1,000, but the table's doesn't" {
-  picture = picture_of(List.filled_by(1000, animal => ">{animal}|zoo\nA\n").join(""))
+  picture = draw(network_of(List.filled_by(1000, animal => ">{animal}|zoo\nA\n").join("")))
   expect picture.contains(">V1 (1,000)</text>") and picture.contains("<title>V1: 1,000 animals")
   expect picture.contains(">1000</text>")
 }
 
-fn picture_at(limit: Int, text: Str) -> Text {
-  draw(Network.of(Survey.of(fasta.parse(text), ["zoo"], limit)))
-}
-
 test "the heading and the table say what was set aside, and fit in the picture" {
-  picture = picture_at(1, ">1|East\nNNC\n>2|West\nNAA\n>3|zoo\nAAA")
+  picture = draw(network_of(">1|East\nNNC\n>2|West\nNAA\n>3|zoo\nAAA", limit: 1))
   expect between(picture, "<title>", "</title>")
     == "Captivity holds every variant found, but 1 of 3 positions was left out"
       + " and 1 of 3 animals was set aside"
@@ -369,7 +362,7 @@ test "the heading and the table say what was set aside, and fit in the picture" 
 
 test "setting a site's animals aside changes no site's color" {
   input = ">1|East\nNA\n>2|West\nAA\n>3|zoo\nAA"
-  [whole, limited] = [picture_of(input), picture_at(0, input)].map(picture => {
+  [whole, limited] = [draw(network_of(input)), draw(network_of(input, limit: 0))].map(picture => {
     picture.split_text("\"slice\" fill=").map(piece => copy piece.first_bytes(9))
   }) else panic("there are two")
 
@@ -383,7 +376,7 @@ test "a ring is solid just when no captive animal could carry its variant" (
 ) {
   (animals, limit) = (patchy.herd(first, others), each(0..=4))
   outcome = patchy.at_limit(animals, limit) else return
-  picture = picture_at(limit, patchy.fasta_of(animals))
+  picture = draw(network_of(patchy.fasta_of(animals), limit: limit))
   circles = groups(picture, "variant")
   expect circles.size == outcome.variants().size
   for rank, carriers in outcome.variants() {
@@ -408,7 +401,7 @@ test "a ring is solid just when no captive animal could carry its variant" (
 }
 
 test "the key explains a dashed ring" {
-  picture = picture_at(0, ">z|zoo\nA\n>b|zoo\nM\n>a|zoo\nY\n>c|x\nC\n>g|x\nG\n>n|x\nN")
+  picture = draw(network_of(">z|zoo\nA\n>b|zoo\nM\n>a|zoo\nY\n>c|x\nC\n>g|x\nG\n>n|x\nN", limit: 0))
   [_, doubtful, missing] = groups(picture, "variant") else panic("there are three variants")
   expect doubtful.contains("but may be held by b, a\n") and doubtful.contains("stroke-dasharray")
   expect missing.contains("\"ring\"") and not missing.contains("stroke-dasharray")

@@ -2,7 +2,7 @@
 import unicode
 import ./captivity { checked_sites }
 import ./fasta { Alignment }
-import ./merges { Merges, no_merges }
+import ./merges { Merges }
 import ./report
 import ./survey { Survey }
 import ./variants { Limit, unknowns }
@@ -23,7 +23,7 @@ fn row(alignment: Alignment, captive_names: [Text], limit: Limit, merges: Merges
   counts.map(count => "{count}")
 }
 
-pub fn text(alignment: Alignment, captive_names: [Text], merges: Merges = no_merges) -> Text {
+pub fn text(alignment: Alignment, captive_names: [Text], merges: Merges) -> Text {
   sites = checked_sites(alignment, captive_names, merges)
   var limits = Set<Size>(), poor = List<Size>()
   for animal, sample in alignment.samples {

@@ -1,7 +1,10 @@
 import ./fasta
 import ./merges { Merge }
 
-fn text_for(input: Str) -> Text { text(fasta.parse(input), ["zoo"]) }
+fn text_for(input: Str, merge: [Merge] = []) -> Text {
+  alignment = fasta.parse(input)
+  text(alignment, ["zoo"], Merges.of(merge, alignment.samples))
+}
 
 test "with no unknowns, there's one row and no list of reads" {
   expect text_for(">a|zoo\nAC\n>b|x\nAG") == """
@@ -29,9 +32,8 @@ test "a name can't send control characters to a terminal" {
 }
 
 test "a limit at which a merge would ring a captive variant has no counts" {
-  alignment = fasta.parse(">a|zoo\nAA\n>b|captive\nAC\n>c|captive\nAN")
-  merges = Merges.of([Merge { from: "captive", to: "North" }], alignment.samples)
-  expect text(alignment, ["zoo"], merges) == """
+  input = ">a|zoo\nAA\n>b|captive\nAC\n>c|captive\nAN"
+  expect text_for(input, [Merge { from: "captive", to: "North" }]) == """
     Limit  Animals  Positions  Variants  Not in captivity
         0        -          -         -                 -
         1        3          1         1                 0

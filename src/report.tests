@@ -1,4 +1,4 @@
-import ./fasta
+import ./fixtures { network_of, survey_of }
 import ./herds { Animal }
 import ./patchy { Read }
 
@@ -20,7 +20,7 @@ test "sites rank by missing variants, then by those only there, and then by name
     for site in sites.words() { text.add(">{letters} {site}|{site}\n{letters}\n") }
   }
 
-  expect rows(Survey.of(fasta.parse(text), ["zoo", "annex"])) == [
+  expect rows(survey_of(text, captive: ["zoo", "annex"])) == [
     "Many 4 4 3 0",
     "Twin 3 3 3 0",
     "Rare 2 2 1 1",
@@ -32,7 +32,7 @@ test "sites rank by missing variants, then by those only there, and then by name
 
 test "sites that tie are in alphabetical order, whatever their case or accents" {
   sites = ["Zebra", "de Hoop", "Île", "Ezo", "Érable", "Addo", "Erable", "zoo"]
-  survey = Survey.of(fasta.parse(sites.map(site => ">{site}|{site}\nA\n").join("")), ["zoo"])
+  survey = survey_of(sites.map(site => ">{site}|{site}\nA\n").join(""))
   expect site_table(survey)[1..].map(row => row[0])
     == ["Addo", "de Hoop", "Erable", "Érable", "Ezo", "Île", "Zebra", "zoo"]
 }
@@ -107,8 +107,7 @@ test "the headline counts the positions left out, whatever the reason and whoeve
   ] {
     letters = "{unknown}".repeat(left_out) + "A".repeat(width - left_out)
     input = ">1|{poor}\n{letters}\n>2|{whole}\n{"A".repeat(width)}"
-    expect headline(Survey.of(fasta.parse(input), ["zoo"]))
-      == "Captivity holds every variant found, but {ending}"
+    expect headline(survey_of(input)) == "Captivity holds every variant found, but {ending}"
   }
 }
 
@@ -169,7 +168,7 @@ test "the report lists every link, with the input's positions" (
 }
 
 test "a name can't send control characters to a terminal" {
-  survey = Survey.of(fasta.parse(">a\u{1b}[2J|zoo\nA\n>b|x\u{1b}[2J\u{8}y\nC"), ["zoo"])
+  survey = survey_of(">a\u{1b}[2J|zoo\nA\n>b|x\u{1b}[2J\u{8}y\nC")
   expect text(Network.of(survey)).bytes.all(byte => byte >= ' ' or byte == '\n')
 }
 
@@ -181,16 +180,12 @@ test "counts from 1,000 have commas in sentences, and none in the table" {
     input.add(">{animal}|wild\n{number}{"A".repeat(2090)}\n")
   }
 
-  survey = Survey.of(fasta.parse(input), ["zoo"])
+  survey = survey_of(input)
   expect headline(survey) == "1,000 of 1,001 variants are absent from captivity"
   expect coverage(survey)
     == "1,001 animals, compared at the 1,100 of 2,100 positions known in every sample."
       + " Animals also differ at 1,000 of those left out."
   expect rows(survey)[0] == "wild 1000 1000 1000 1000"
-}
-
-fn report_at(limit: Int, input: Str) -> Text {
-  text(Network.of(Survey.of(fasta.parse(input), ["zoo"], limit)))
 }
 
 test "the report counts and lists the animals that are set aside" (
@@ -213,7 +208,7 @@ test "the report counts and lists the animals that are set aside" (
     }
   }
 
-  report = report_at(limit, patchy.fasta_of(animals))
+  report = text(network_of(patchy.fasta_of(animals), limit: limit))
   expect section(report, "Set aside") == expected
   if expected.is_empty() {
     expect not report.contains("aside")
@@ -225,7 +220,7 @@ test "the report counts and lists the animals that are set aside" (
 
 test "counts of what's set aside have commas, except in the table" {
   poor = List.filled_by(1000, animal => ">{animal}|wild\n{"Y".repeat(1200)}\n")
-  report = report_at(0, ">z|zoo\n{"A".repeat(1200)}\n{poor.join("")}")
+  report = text(network_of(">z|zoo\n{"A".repeat(1200)}\n{poor.join("")}", limit: 0))
   lines = report.lines()
   expect lines[0]
     == "Captivity holds every variant found, but 1,000 of 1,001 animals were set aside."
@@ -235,11 +230,12 @@ test "counts of what's set aside have commas, except in the table" {
 }
 
 test "a site is spelled as in its first sample, even if that's set aside" {
-  report = report_at(0, ">a|NORTH\nN\n>b|north\nA\n>c|zoo\nA")
+  report = text(network_of(">a|NORTH\nN\n>b|north\nA\n>c|zoo\nA", limit: 0))
   expect report.contains("    NORTH: b\n") and not report.contains("north")
 }
 
 test "an animal that's set aside can't send control characters either" {
-  report = report_at(0, ">z|zoo\nA\n>w|x\nC\n>a\u{1b}[2J|zoo\nN\n>b|x\u{1b}[2J\u{8}y\nN")
+  report =
+    text(network_of(">z|zoo\nA\n>w|x\nC\n>a\u{1b}[2J|zoo\nN\n>b|x\u{1b}[2J\u{8}y\nN", limit: 0))
   expect report.bytes.all(byte => byte >= ' ' or byte == '\n')
 }

@@ -6,7 +6,7 @@ import ./captivity {
   merge_rings_a_captive_spec,
 }
 import ./fasta { Alignment }
-import ./merges { Merges, no_merges }
+import ./merges { Merges }
 import ./names
 import ./sites { Sites, always_captive }
 import ./variants {
@@ -72,8 +72,8 @@ pub fn Error.message(self) -> Text {
 pub fn Survey.of(
   take alignment: Alignment,
   captive_names: [Text],
-  limit: Limit? = none,
-  merges: Merges = no_merges,
+  limit: Limit?,
+  merges: Merges,
 ) -> Survey {
   spec compared = known_positions(old alignment, limit)
   spec merged_sites = Sites.of((old alignment).samples, captive_names, merges)

@@ -1,21 +1,21 @@
 import unicode
 import ./fasta
+import ./fixtures { survey_of }
 import ./herds { Animal }
 import ./holdings { Holding }
 import ./merges { Merge }
 import ./patchy { Read }
 
-fn survey_of(text: Str) -> Survey { Survey.of(fasta.parse(text), ["x"]) }
-
 test "a position that's unknown in one sample is ignored in all" {
-  survey = survey_of(">a|x\nAC{each("N", "-", "?", "R")}T\n>b|x\nACGT\n>c|x\nACCT\n>d|x\nTCCT")
+  survey =
+    survey_of(">a|zoo\nAC{each("N", "-", "?", "R")}T\n>b|zoo\nACGT\n>c|zoo\nACCT\n>d|zoo\nTCCT")
   expect survey.known == [0, 1, 3]
   expect survey.variants.map(variant => variant.animals) == [[0, 1, 2], [3]]
   expect survey.hidden_differences() == 1
 }
 
-expect survey_of(">a|x\nAN\n>b|x\nCG\n>c|x\nCG").hidden_differences() == 0
-expect survey_of(">a|x\nAN\n>b|x\n-G") fails :no_known_positions
+expect survey_of(">a|zoo\nAN\n>b|zoo\nCG\n>c|zoo\nCG").hidden_differences() == 0
+expect survey_of(">a|zoo\nAN\n>b|zoo\n-G") fails :no_known_positions
 
 test "animals share a variant just when no known position differs" (
   first: Animal,
@@ -52,7 +52,7 @@ test "a variant is absent just when every captive animal differs from it" (
 
 test "sites are matched whatever their case, and ranked by what they'd add" {
   survey = survey_of("""
-    >1|X
+    >1|ZOO
     AA
     >2|East
     CA
@@ -60,14 +60,14 @@ test "sites are matched whatever their case, and ranked by what they'd add" {
     CA
     >4|west
     GA
-    >5|x
+    >5|zoo
     TA
     >6|West
     TA
     >7|West
     GA
     """)
-  expect survey.sites.list.map(site => site.name) == ["X", "East", "West"]
+  expect survey.sites.list.map(site => site.name) == ["ZOO", "East", "West"]
   expect holdings.of(survey) == [
     Holding { site: 2, animals: 4, variants: 3, absent: 2, only_here: 1 },
     Holding { site: 1, animals: 1, variants: 1, absent: 1 },
@@ -88,10 +88,11 @@ test "a position that's left out is reported just when two animals differ there"
   expect herds.survey_of(animals).hidden_differences() == hidden
 }
 
-expect survey_of(">a|x\nAN\n>b|x\nA-\n>c|x\nAC\n>d|x\nAC\n>e|x\nAG").hidden_differences() == 1
+expect survey_of(">a|zoo\nAN\n>b|zoo\nA-\n>c|zoo\nAC\n>d|zoo\nAC\n>e|zoo\nAG").hidden_differences()
+  == 1
 
 // Y is C or T, so it can't be an A.
-expect survey_of(">a|x\nAA\n>b|x\nAY").hidden_differences() == 1
+expect survey_of(">a|zoo\nAA\n>b|zoo\nAY").hidden_differences() == 1
 
 // A set of bases, in which the bits 1, 2, 4 and 8 stand for A, C, G and T.
 type Bases = Int where 1 <= it <= 15
@@ -104,7 +105,7 @@ test "a difference is reported just when no reading of the codes makes the anima
       for c in 1..=15 {
         letters = [code_for(a), code_for(b), code_for(c)]
         is_left_out = letters.any(letter => letter is not 'A' | 'C' | 'G' | 'T')
-        survey = survey_of(">a|x\nA{letters[0]}\n>b|x\nA{letters[1]}\n>c|x\nA{letters[2]}")
+        survey = survey_of(">a|zoo\nA{letters[0]}\n>b|zoo\nA{letters[1]}\n>c|zoo\nA{letters[2]}")
         expect survey.hidden_differences() == Int(is_left_out and (a & b & c) == 0)
       }
     }
@@ -112,11 +113,12 @@ test "a difference is reported just when no reading of the codes makes the anima
 }
 
 test "a gap or a ? could be any base" (bases: Bases) {
-  expect survey_of(">a|x\nA{each("-", "?")}\n>b|x\nA{code_for(bases)}").hidden_differences() == 0
+  expect survey_of(">a|zoo\nA{each("-", "?")}\n>b|zoo\nA{code_for(bases)}").hidden_differences()
+    == 0
 }
 
 test "a no-break space doesn't make a captive animal wild" {
-  survey = Survey.of(fasta.parse(">a|City Zoo\nA\n>b|City\u{a0}Zoo\nC"), ["City Zoo"])
+  survey = survey_of(">a|City Zoo\nA\n>b|City\u{a0}Zoo\nC", captive: ["City Zoo"])
   expect survey.sites.list.size == 1
   expect not survey.variants.any(variant => survey.is_absent_from_captivity(variant))
 }
@@ -134,9 +136,9 @@ fn Spelling.of(self, first: Str, last: Str) -> Text {
 }
 
 test "names that read the same are one site, and others aren't" (a: Spelling, b: Spelling) {
-  survey = Survey.of(
-    fasta.parse(">1|Zoo René\nA\n>2|{a.of("Zoo", "Rene")}\nC\n>3|ZooRené\nG\n>4|Zoo Rene\nT"),
-    [b.of("Zoo", "Rene")],
+  survey = survey_of(
+    ">1|Zoo René\nA\n>2|{a.of("Zoo", "Rene")}\nC\n>3|ZooRené\nG\n>4|Zoo Rene\nT",
+    captive: [b.of("Zoo", "Rene")],
   )
   expect survey.sites.of_animal == [0, 0, 1, 2]
   expect survey.sites.list.map(site => site.is_captive) == [true, false, false]
@@ -153,30 +155,28 @@ test "a name that can't be seen is no name" (choice: Choice) {
   expect fasta.parse(each(">a|{name}\nA", ">{name}|x\nA")) fails :bad_header(1)
 }
 
-fn survey_at(limit: Limit, text: Str) -> Survey { Survey.of(fasta.parse(text), ["zoo"], limit) }
-
 test "an animal over the limit is kept if it costs nothing" {
-  survey = survey_at(1, ">a|zoo\nNCGT\n>b|x\nACGN\n>c|x\nNCGN\n>d|x\nNNGT")
+  survey = survey_of(">a|zoo\nNCGT\n>b|x\nACGN\n>c|x\nNCGN\n>d|x\nNNGT", limit: 1)
   expect survey.known == [1, 2] and survey.set_aside == [3]
 }
 
-expect survey_at(1, ">a|zoo\nANN\n>b|x\nACG") fails :no_captive_kept
-expect survey_at(0, ">a|zoo\nAN\n>b|x\nAN") fails :no_captive_kept
-expect survey_at(1, ">a|zoo\nAN\n>b|x\nNA") fails :no_known_positions
-expect survey_at(0, ">a|captive\nAN\n>b|x\nAA") fails :no_such_site("zoo")
+expect survey_of(">a|zoo\nANN\n>b|x\nACG", limit: 1) fails :no_captive_kept
+expect survey_of(">a|zoo\nAN\n>b|x\nAN", limit: 0) fails :no_captive_kept
+expect survey_of(">a|zoo\nAN\n>b|x\nNA", limit: 1) fails :no_known_positions
+expect survey_of(">a|captive\nAN\n>b|x\nAA", limit: 0) fails :no_such_site("zoo")
 
 // Only the animal that's set aside differs at the position that's left out.
-expect survey_at(1, ">a|zoo\nAAN\n>b|x\nAAC\n>c|x\nNNG").hidden_differences() == 0
+expect survey_of(">a|zoo\nAAN\n>b|x\nAAC\n>c|x\nNNG", limit: 1).hidden_differences() == 0
 
 test "a limit keeps the model's animals and positions" (first: [Read; 5], others: List<Read>) {
   animals = patchy.herd(first, others)
   (input, limit) = (patchy.fasta_of(animals), each(0..=4))
   expected = patchy.at_limit(animals, limit) else {
-    expect survey_at(limit, input) fails :no_captive_kept | :no_known_positions
+    expect survey_of(input, limit: limit) fails :no_captive_kept | :no_known_positions
     return
   }
 
-  survey = survey_at(limit, input)
+  survey = survey_of(input, limit: limit)
   expect survey.known.map(position => Int(position)) == expected.compared
   expect survey.set_aside.map(animal => animals[animal]) == expected.set_aside
   expect survey.kept_count() == expected.kept.size
@@ -191,16 +191,14 @@ test "an animal that's set aside fits the bases that its letter allows" {
   herd = ">a|zoo\nAA\n>c|zoo\nCA\n>g|zoo\nGA\n>t|zoo\nTA\n"
   for (letter, bases) in List.filled_by(15, i => (code_for(i + 1), i + 1))
       + [('-', 15), ('?', 15)] {
-    survey = survey_at(0, "{herd}>poor|x\n{letter}N")
+    survey = survey_of("{herd}>poor|x\n{letter}N", limit: 0)
     expect survey.variants.map(variant => survey.fits(4, variant))
       == [1, 2, 4, 8].map(bit => (bases & bit) != 0)
   }
 }
 
-// The zoo is captive.
-fn merged(from: Str, to: Str, text: Str, limit: Limit? = none) -> Survey {
-  alignment = fasta.parse(text)
-  Survey.of(alignment, ["zoo"], limit, Merges.of([Merge { from, to }], alignment.samples))
+fn merged(from: Str, to: Str, input: Str, limit: Limit? = none) -> Survey {
+  survey_of(input, limit: limit, merge: [Merge { from, to }])
 }
 
 test "merged sites have one row, with the variants that only they have" {
