@@ -1,4 +1,5 @@
 // Small herds, for generated tests. They have few sites and positions, so animals often match.
+// Each animal has at most one unknown, so the tests of limits use patchy.tests instead.
 import ./fixtures
 import ./survey { Survey }
 

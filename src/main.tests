@@ -1,7 +1,7 @@
 // These tests run the real main on a simulated machine.
 import sim
 import server/scenarios { CommandResult, run_command }
-import ./patchy { Animal, Read, Site }
+import ./patchy { Origin, Read, Specimen }
 
 const herd = """
   >n1|North
@@ -709,7 +709,7 @@ test "a limit has to be a whole number from 0" with scenarios {
 
 test "a limit that sets no animal aside changes nothing" (first: [Read; 5], others: List<Read>)
     with scenarios {
-  animals = patchy.herd(first, others)
+  animals = patchy.specimens(first, others)
   input = patchy.fasta_of(animals)
   with_tool(() => {
     for limit in [0, 1, 2, 3, 4, Int.max_value()] {
@@ -794,7 +794,7 @@ fn counts_in(report: Str) -> Text {
 
 test "each row of --reads agrees with a run at that limit" (first: [Read; 5], others: List<Read>)
     with scenarios {
-  animals = patchy.herd(first, others)
+  animals = patchy.specimens(first, others)
   input = patchy.fasta_of(animals)
   limits = [0, 1, 2, 3, 4].filter(limit => animals.any(animal => animal.unknowns() == limit))
   with_tool(() => {
@@ -1060,7 +1060,7 @@ test "every output shows odd characters in a name as if the plain ones had been 
 }
 
 // Keeps those of the drawn merges that are allowed: each FROM has samples, and none is chained.
-fn allowed_merges(animals: [Animal], drawn: [(Site, Site?)]) -> Map<Text, Text> {
+fn allowed_merges(animals: [Specimen], drawn: [(Origin, Origin?)]) -> Map<Text, Text> {
   var targets = Map<Text, Text>()
   for (site, target) in drawn {
     (from, to) = (site.name, target?.name else "park")
@@ -1076,7 +1076,7 @@ fn merge_options(targets: Map<Text, Text>) -> Text {
 }
 
 // Whether a kept animal whose header says "captive" has a variant that none at these sites has.
-fn would_ring_a_captive(animals: [Animal], limit: Int, is_captive: fn(Site) -> Bool) -> Bool {
+fn would_ring_a_captive(animals: [Specimen], limit: Int, is_captive: fn(Origin) -> Bool) -> Bool {
   good = animals.filter(animal => animal.unknowns() <= limit)
   compared = [0, 1, 2, 3].filter(at => good.all(animal => "ACGT".has(animal.letters[at])))
   groups = animals.group_by(animal => compared.map(at => animal.letters[at]))
@@ -1090,9 +1090,9 @@ fn would_ring_a_captive(animals: [Animal], limit: Int, is_captive: fn(Site) -> B
 test "merging gives what editing the headers does, unless that rings a captive variant" (
   first: [Read; 5],
   others: List<Read>,
-  drawn: [(Site, Site?); 3],
+  drawn: [(Origin, Origin?); 3],
 ) with scenarios {
-  animals = patchy.herd(first, others)
+  animals = patchy.specimens(first, others)
   targets = allowed_merges(animals, drawn)
   input = patchy.fasta_of(animals)
   var edited = copy input

@@ -28,7 +28,7 @@ test "the network is the one that the kept animals alone give" (
   first: [Read; 5],
   others: List<Read>,
 ) {
-  (animals, limit) = (patchy.herd(first, others), each(0..=4))
+  (animals, limit) = (patchy.specimens(first, others), each(0..=4))
   kept = patchy.at_limit(animals, limit)?.kept else return
   limited = network_of(patchy.fasta_of(animals), limit: limit)
 

@@ -374,7 +374,7 @@ test "a ring is solid just when no captive animal could carry its variant" (
   first: [Read; 5],
   others: List<Read>,
 ) {
-  (animals, limit) = (patchy.herd(first, others), each(0..=4))
+  (animals, limit) = (patchy.specimens(first, others), each(0..=4))
   outcome = patchy.at_limit(animals, limit) else return
   picture = draw(network_of(patchy.fasta_of(animals), limit: limit))
   circles = groups(picture, "variant")

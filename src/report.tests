@@ -192,7 +192,7 @@ test "the report counts and lists the animals that are set aside" (
   first: [Read; 5],
   others: List<Read>,
 ) {
-  (animals, limit) = (patchy.herd(first, others), each(0..=4))
+  (animals, limit) = (patchy.specimens(first, others), each(0..=4))
   outcome = patchy.at_limit(animals, limit) else return
   var expected = List<Text>(), misfits = 0
   for count in reverse 0..=4 {

@@ -169,7 +169,7 @@ expect survey_of(">a|captive\nAN\n>b|x\nAA", limit: 0) fails :no_such_site("zoo"
 expect survey_of(">a|zoo\nAAN\n>b|x\nAAC\n>c|x\nNNG", limit: 1).hidden_differences() == 0
 
 test "a limit keeps the model's animals and positions" (first: [Read; 5], others: List<Read>) {
-  animals = patchy.herd(first, others)
+  animals = patchy.specimens(first, others)
   (input, limit) = (patchy.fasta_of(animals), each(0..=4))
   expected = patchy.at_limit(animals, limit) else {
     expect survey_of(input, limit: limit) fails :no_captive_kept | :no_known_positions
