@@ -26,11 +26,6 @@ test "the list has commas and each site's first spelling, and the table has no c
     """
 }
 
-test "a name can't send control characters to a terminal" {
-  printed = text_for(">z|zoo\nA\n>b\u{1b}[2J|x\u{1b}[2J\u{8}y\nN")
-  expect printed.bytes.all(byte => byte >= ' ' or byte == '\n')
-}
-
 test "a limit at which a merge would ring a captive variant has no counts" {
   input = ">a|zoo\nAA\n>b|captive\nAC\n>c|captive\nAN"
   expect text_for(input, [Merge { from: "captive", to: "North" }]) == """

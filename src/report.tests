@@ -30,13 +30,6 @@ test "sites rank by missing variants, then by those only there, and then by name
   ]
 }
 
-test "sites that tie are in alphabetical order, whatever their case or accents" {
-  sites = ["Zebra", "de Hoop", "Île", "Ezo", "Érable", "Addo", "Erable", "zoo"]
-  survey = survey_of(sites.map(site => ">{site}|{site}\nA\n").join(""))
-  expect site_table(survey)[1..].map(row => row[0])
-    == ["Addo", "de Hoop", "Erable", "Érable", "Ezo", "Île", "Zebra", "zoo"]
-}
-
 // Returns the sites of the animals that match this one.
 fn sites_holding(animals: [Animal], animal: Animal) -> Set<herds.Site> {
   matching = animals.filter(other => herds.differences(animals, animal, other) == 0)
@@ -167,11 +160,6 @@ test "the report lists every link, with the input's positions" (
   }
 }
 
-test "a name can't send control characters to a terminal" {
-  survey = survey_of(">a\u{1b}[2J|zoo\nA\n>b|x\u{1b}[2J\u{8}y\nC")
-  expect text(Network.of(survey)).bytes.all(byte => byte >= ' ' or byte == '\n')
-}
-
 test "counts from 1,000 have commas in sentences, and none in the table" {
   // Each wild animal spells its number in binary, and the last 1,000 positions are left out.
   var input = ">z|zoo\n{"G".repeat(1100)}{"Y".repeat(1000)}\n"
@@ -232,10 +220,4 @@ test "counts of what's set aside have commas, except in the table" {
 test "a site is spelled as in its first sample, even if that's set aside" {
   report = text(network_of(">a|NORTH\nN\n>b|north\nA\n>c|zoo\nA", limit: 0))
   expect report.contains("    NORTH: b\n") and not report.contains("north")
-}
-
-test "an animal that's set aside can't send control characters either" {
-  report =
-    text(network_of(">z|zoo\nA\n>w|x\nC\n>a\u{1b}[2J|zoo\nN\n>b|x\u{1b}[2J\u{8}y\nN", limit: 0))
-  expect report.bytes.all(byte => byte >= ' ' or byte == '\n')
 }

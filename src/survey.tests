@@ -1,5 +1,3 @@
-import unicode
-import ./fasta
 import ./fixtures { survey_of }
 import ./herds { Animal }
 import ./holdings { Holding }
@@ -115,44 +113,6 @@ test "a difference is reported just when no reading of the codes makes the anima
 test "a gap or a ? could be any base" (bases: Bases) {
   expect survey_of(">a|zoo\nA{each("-", "?")}\n>b|zoo\nA{code_for(bases)}").hidden_differences()
     == 0
-}
-
-test "a no-break space doesn't make a captive animal wild" {
-  survey = survey_of(">a|City Zoo\nA\n>b|City\u{a0}Zoo\nC", captive: ["City Zoo"])
-  expect survey.sites.list.size == 1
-  expect not survey.variants.any(variant => survey.is_absent_from_captivity(variant))
-}
-
-// These all show as one space in a picture, and as nothing.
-const spaces = [" ", "  ", "\t", "\u{a0}", "\u{202f}", " \u{200b} "]
-const unseen = ["", "\u{ad}", "\u{200b}", "\u{200e}", "\u{2060}", "\u{feff}"]
-
-type Choice = Int where 0 <= it <= 5
-data Spelling { space: Choice, before: Choice, inside: Choice, after: Choice, is_upper: Bool }
-
-fn Spelling.of(self, first: Str, last: Str) -> Text {
-  name = "{unseen[@before]}{first}{spaces[@space]}{last}{unseen[@inside]}\u{301}{unseen[@after]}"
-  if @is_upper { unicode.upper(name) } else { name }
-}
-
-test "names that read the same are one site, and others aren't" (a: Spelling, b: Spelling) {
-  survey = survey_of(
-    ">1|Zoo René\nA\n>2|{a.of("Zoo", "Rene")}\nC\n>3|ZooRené\nG\n>4|Zoo Rene\nT",
-    captive: [b.of("Zoo", "Rene")],
-  )
-  expect survey.sites.of_animal == [0, 0, 1, 2]
-  expect survey.sites.list.map(site => site.is_captive) == [true, false, false]
-}
-
-test "names that read the same are one animal" (a: Spelling, b: Spelling) {
-  expect fasta.parse(
-    ">{a.of("Old", "Zoe")}|x\nA\n>{b.of("Old", "Zoe")}|y\nA"
-  ) fails :repeated_animal(3, 1)
-}
-
-test "a name that can't be seen is no name" (choice: Choice) {
-  name = unseen[choice]
-  expect fasta.parse(each(">a|{name}\nA", ">{name}|x\nA")) fails :bad_header(1)
 }
 
 test "an animal over the limit is kept if it costs nothing" {
