@@ -13,36 +13,27 @@ printf '>a|North\nACGT\n>b|captive\nACGA\n' > in.fasta
 "$PROGRAM" in.fasta -o saved.svg
 "$PROGRAM" < in.fasta | cmp - saved.svg
 
-# An output that's a link to the input is refused too.
-ln -s in.fasta link.svg
-code=0
-"$PROGRAM" in.fasta -o link.svg 2> err || code=$?
-[ "$code" = 3 ]
-grep -q 'would overwrite a file of sequences' err
-grep -q ACGT in.fasta
-
-# So is the file that standard input is redirected from.
-for out in in.fasta link.svg; do
+# expect_spared FILE KIND [INPUT] checks that saving to FILE is refused for being "a file KIND",
+# and leaves it as it was.
+expect_spared() {
+  out=$1 kind=$2
+  shift 2
+  cp "$out" before
   code=0
-  "$PROGRAM" -o "$out" < in.fasta 2> err || code=$?
+  "$PROGRAM" "$@" -o "$out" 2> err || code=$?
   [ "$code" = 3 ]
-  grep -q 'would overwrite a file of sequences' err
-  grep -q ACGT in.fasta
-done
+  grep -q "would overwrite a file $kind" err
+  cmp "$out" before
+}
 
-# And one that's piped in.
-code=0
-cat in.fasta | "$PROGRAM" -o in.fasta 2> err || code=$?
-[ "$code" = 3 ]
-grep -q ACGT in.fasta
-
-# And one that's unpacked into the program.
+# The input is spared, whether it's named, linked to, redirected, piped in or unpacked.
+ln -s in.fasta link.svg
 gzip -c in.fasta > in.fasta.gz
-cp in.fasta.gz before.gz
-code=0
-gzip -dc in.fasta.gz | "$PROGRAM" -o in.fasta.gz 2> err || code=$?
-[ "$code" = 3 ]
-cmp in.fasta.gz before.gz
+expect_spared link.svg 'of sequences' in.fasta
+expect_spared in.fasta 'of sequences' < in.fasta
+expect_spared link.svg 'of sequences' < in.fasta
+cat in.fasta | expect_spared in.fasta 'of sequences'
+gzip -dc in.fasta.gz | expect_spared in.fasta.gz "that isn't UTF-8 text"
 
 # A stream isn't read to see what it holds.
 "$PROGRAM" in.fasta -o /dev/stdout | cmp - saved.svg

@@ -49,34 +49,17 @@ test "--out works with --reads and --max-unknown, and still spares the input" wi
   })
 }
 
-test "the input is never overwritten" with scenarios {
-  with_tool(() => {
-    expect run_command("herd.fasta -o ./herd.fasta")
-      == refusal(3, "the output would overwrite a file of sequences")
-    expect scenarios.read_file("herd.fasta") == herd
-  })
-}
-
-test "an input that's piped in isn't overwritten" with scenarios {
-  with_tool(() => {
-    expect run_command("-o herd.fasta", input: herd).exit_code == 3
-    expect scenarios.read_file("herd.fasta") == herd
-  })
-}
-
-test "a file with two byte order marks isn't overwritten" with scenarios {
-  with_tool(() => {
-    scenarios.write_file("marked.fasta", "\u{feff}\u{feff}{herd}")
-    expect run_command("marked.fasta -o marked.fasta").exit_code == 3
-  })
-}
-
-test "sequences that are compressed, in UTF-16 or under a comment aren't overwritten"
-    with scenarios {
+test "data isn't overwritten, and the refusal says what kind it is" with scenarios {
   (kept, message) = each(
-    (concat([[0x1f, 0x8b, 0x08, 0x00], herd]), over_binary),
-    (concat([[0xff, 0xfe], herd.bytes.flat_map(byte => [byte, 0])]), over_binary),
+    (concat([[0x1f, 0x8b, 0x08, 0x00], herd]), over_binary),  // gzip
+    (concat([[0xff, 0xfe], herd.bytes.flat_map(byte => [byte, 0])]), over_binary),  // UTF-16
+    (concat(["ABIF\n\u{0}e"]), over_binary),  // a sequencer's trace
     (concat(["; autumn survey\n\n>c1|Captive\nACGT\n>n1|North\nACGA\n"]), over_sequences),
+
+    // FASTA in Latin-1 is both. It counts as sequences unless a line above the header isn't text.
+    (concat([">a|Z", [0xfc], "rich\nA"]), over_sequences),
+    (concat([">a|Zoo\nA\n>b|Z", [0xfc], "rich\nA"]), over_sequences),
+    (concat(["; Z", [0xfc], "rich\n>a|Zoo\nA"]), over_binary),
   )
   with_tool(() => {
     scenarios.write_file("kept", kept)
@@ -85,12 +68,24 @@ test "sequences that are compressed, in UTF-16 or under a comment aren't overwri
   })
 }
 
-test "a sequencer's trace, which starts as text, isn't overwritten" with scenarios {
+// The input may be the file itself, more than it, a part of it or another, by a pipe or by name.
+fn expect_spared(file: Str) {
+  kept = scenarios.read_file(file) else panic("the test wrote it")
+  for input in [kept, "{kept}\n>w1|West\nAACCGGTA", ">z1|Captive\nAACCGGTT"] {
+    expect run_command("-o {file}", input: input) == refusal(3, over_sequences)
+  }
+
+  for command in ["{file} -o {file}", "{file} -o ./{file}", "herd.fasta -o {file}"] {
+    expect run_command(command) == refusal(3, over_sequences)
+  }
+
+  expect scenarios.read_file(file) == kept
+}
+
+test "the input is never overwritten, even if it has two byte order marks" with scenarios {
   with_tool(() => {
-    scenarios.write_file("trace.ab1", "ABIF\n\u{0}e")
-    expect run_command("-o trace.ab1", input: ">c1|Captive\nACGT\n>n1|North\nACGA\n")
-      == refusal(3, over_binary)
-    expect scenarios.read_file("trace.ab1") == "ABIF\n\u{0}e"
+    scenarios.write_file("kept.fasta", "{each("", "\u{feff}\u{feff}")}{herd}")
+    expect_spared("kept.fasta")
   })
 }
 
@@ -110,15 +105,7 @@ test "--out never replaces a file that the program could read" (start: List<Padd
   kept = start.map(padding => spelling(padding)).join("") + herd
   with_tool(() => {
     scenarios.write_file("kept.fasta", kept)
-    if run_command("kept.fasta --report").exit_code != 0 { return }
-
-    // The input may be that file, more than it, a part of it or another.
-    for input in [kept, "{kept}\n>w1|West\nAACCGGTA", ">z1|Captive\nAACCGGTT"] {
-      expect run_command("-o kept.fasta", input: input).exit_code == 3
-    }
-
-    expect run_command("{each("kept.fasta", "herd.fasta")} -o kept.fasta").exit_code == 3
-    expect scenarios.read_file("kept.fasta") == kept
+    if run_command("kept.fasta --report").exit_code == 0 { expect_spared("kept.fasta") }
   })
 }
 
