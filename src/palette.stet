@@ -33,11 +33,3 @@ fn wild(index: Int) -> Color {
   hue = F64(index) * tau * 0.381966
   colors.oklab([0.5, 0.68, 0.85][index % 3], 0.11 * hue.cos(), 0.11 * hue.sin())
 }
-
-test "sites get different colors, and only captive ones are gray" {
-  palette = of(List.filled_by(60, index => Site { name: "", is_captive: index % 10 == 3 }))
-  expect Set.of(palette.map(color => color.rgba)).size == 60
-  for index, color in palette {
-    expect (color.red() == color.green() == color.blue()) == (index % 10 == 3)
-  }
-}

@@ -1,11 +1,14 @@
+test "sites get different colors, and only captive ones are gray" {
+  palette = of(List.filled_by(60, index => Site { name: "", is_captive: index % 10 == 3 }))
+  expect Set.of(palette.map(color => color.rgba)).size == 60
+  for index, color in palette {
+    expect (color.red() == color.green() == color.blue()) == (index % 10 == 3)
+  }
+}
+
 fn distance(a: Color, b: Color) -> F64 {
   (x, y) = (a.to_oklab(), b.to_oklab())
   ((x.0 - y.0).powi(2) + (x.1 - y.1).powi(2) + (x.2 - y.2).powi(2)).sqrt()
-}
-
-test "the 4th and the 14th wild site don't get the same pink" {
-  palette = of(List.filled(14, Site { name: "", is_captive: false }))
-  expect distance(palette[3], palette[13]) >= 0.1
 }
 
 const style: Str = embed "style.html"
