@@ -85,12 +85,16 @@ fn lines_of(text: Str) -> List<Str> {
 
 fn is_header(line: Str) -> Bool { line.trim().starts_with(">") }
 
-// Whether the first line that's neither blank nor a `;` comment is a header, or none if there's no
-// such line. This recognizes other programs' FASTA too, which `parse` may refuse.
-pub fn opens_with_header(text: Str) -> Bool? {
+// What a text's first line is, not counting those that are blank or `;` comments.
+pub type Opening = header | other | only_comments
+
+// This recognizes other programs' FASTA too, which `parse` may refuse.
+pub fn opening_of(text: Str) -> Opening {
   unmarked = text.replace("\u{feff}", "")
   lines = lines_of(unmarked)
-  is_header(try lines.first_where(line => not line.is_blank() and not line.trim().starts_with(";")))
+  first = lines.first_where(line => not line.is_blank() and not line.trim().starts_with(";"))
+    else return :only_comments
+  if is_header(first) { :header } else { :other }
 }
 
 fn read_records(text: Str) -> List<Record> {

@@ -9,6 +9,7 @@ import ./network { Network }
 import ./picture
 import ./reads
 import ./report
+import ./saving
 import ./survey { Survey }
 import ./variants { Limit }
 
@@ -45,49 +46,12 @@ Options is cli.Cli {
   max_unknown as "--max-unknown N"
 }
 
-// The ways that a run can fail. Each holds the message for the user.
-type Failure = bad_data(Text) | read_failed(Text) | write_failed(Text)
+// The ways that a run can fail, apart from saving. Each holds the message for the user.
+type Failure = bad_data(Text) | read_failed(Text)
 
 fn read_alignment(bytes: [u8]) -> fasta.Alignment {
   text = bytes.utf8() else fail Failure.bad_data("the input isn't UTF-8 text")
   fasta.parse(text) catch e { fail Failure.bad_data(e.message()) }
-}
-
-// Returns what kind of data the file holds, or none if it may be replaced.
-fn protected_data(path: Path) -> Text? {
-  existing = io.stat(path) else return none
-  if existing.kind is not :file { return none }
-
-  var lines = io.reader(path), is_fasta: Bool? = none
-  while lines.read_line() is some(bytes) {
-    if is_fasta is none { is_fasta = fasta.opens_with_header(bytes.utf8_lossy()) }
-    if is_fasta == true { return "a file of sequences" }
-    if bytes.has(0) or bytes.utf8() is none { return "a file that isn't UTF-8 text" }
-  }
-
-  none
-}
-
-// This goes by what the file holds, since nothing says which files a pipe was fed from.
-fn refuse_to_overwrite(out: Path?) {
-  path = out else return
-  protected = protected_data(path) catch e {
-    fail Failure.write_failed("couldn't write the output: {e}")
-  }
-
-  if protected is some(kind) {
-    fail Failure.write_failed("the output would overwrite {kind}")
-  }
-}
-
-fn write(out: Path?, output: Str) {
-  io.save_or_print(out, add => {
-    // A run can take minutes, and a file may have arrived since it began.
-    refuse_to_overwrite(out)
-    add(output)
-  }) catch io.Error(e) {
-    fail Failure.write_failed("couldn't write the output: {e}")
-  }
 }
 
 fn describe(take alignment: fasta.Alignment, options: Options) -> Text {
@@ -104,7 +68,9 @@ fn run(options: Options) {
 
   alignment = read_alignment(input)
   out = options.out?.path()
-  refuse_to_overwrite(out)
+
+  // Writing checks this too, but the search can take minutes, and a refusal shouldn't wait for it.
+  saving.refuse_to_overwrite(out)
 
   output = describe(alignment, options) catch e {
     fail Failure.bad_data(match e {
@@ -114,7 +80,7 @@ fn run(options: Options) {
     })
   }
 
-  write(out, output)
+  saving.write(out, output)
 }
 
 fn report_error(exit_code: u8, message: Str) -> u8 {
@@ -125,9 +91,9 @@ fn main() -> u8 {
   options = cli.read<Options>("variant-network") catch e { return cli.report(e) }
   run(options) catch failure {
     return match failure {
-      :bad_data(message) => report_error(1, message)
-      :read_failed(message) => report_error(2, message)
-      :write_failed(message) => report_error(3, message)
+      Failure(:bad_data(message)) => report_error(1, message)
+      Failure(:read_failed(message)) => report_error(2, message)
+      saving.Error(reason) => report_error(3, reason.message())
     }
   }
 
