@@ -5,9 +5,8 @@ import unicode
 import vectors { vec2 }
 import ./figure { Figure, Ring, diamond_radius, ring_offset }
 import ./geometry { Point }
-import ./holdings
 import ./marks { tick_length }
-import ./report
+import ./site_table { SiteTable }
 import ./survey { Survey }
 import ./svg
 
@@ -38,7 +37,7 @@ pub fn draw_ring(ring: Ring, center: Point, radius: F64) -> Html {
 }
 
 pub fn draw(survey: Survey, site_colors: [Color], shapes: Figure) -> Panel {
-  sites = site_table(survey, site_colors)
+  sites = draw_table(SiteTable.of(survey), site_colors)
   symbols = key(shapes)
   key_top = sites.size.y + 26.0
   Panel {
@@ -47,8 +46,8 @@ pub fn draw(survey: Survey, site_colors: [Color], shapes: Figure) -> Panel {
   }
 }
 
-fn site_table(survey: Survey, site_colors: [Color]) -> Panel {
-  rows = report.site_table(survey)
+fn draw_table(sites: SiteTable, site_colors: [Color]) -> Panel {
+  rows = sites.grid()
   var parts = List<Html>(), left = 22.0
   for column in 0..rows[0].size {
     var width = 0.0
@@ -63,9 +62,9 @@ fn site_table(survey: Survey, site_colors: [Color]) -> Panel {
     left += width + column_gap
   }
 
-  for index, holding in holdings.of(survey) {
+  for index, row in sites.rows {
     center = vec2(7.0, row_height * F64(index + 1) + 10.5)
-    parts.push(svg.slice(center, 7.0, 0.0, 1.0, site_colors[holding.site]))
+    parts.push(svg.slice(center, 7.0, 0.0, 1.0, site_colors[row.site]))
   }
 
   size = vec2(left - column_gap, row_height * F64(rows.size))

@@ -3,7 +3,7 @@ import server/scenarios { CommandResult, run_command }
 import ./fasta
 import ./fixtures { survey_of }
 import ./main { herd, with_tool }
-import ./report
+import ./site_table { SiteTable }
 
 test "a no-break space doesn't make a captive animal wild" {
   survey = survey_of(">a|City Zoo\nA\n>b|City\u{a0}Zoo\nC", captive: ["City Zoo"])
@@ -46,7 +46,7 @@ test "a name that can't be seen is no name" (choice: Choice) {
 test "sites that tie are in alphabetical order, whatever their case or accents" {
   sites = ["Zebra", "de Hoop", "Île", "Ezo", "Érable", "Addo", "Erable", "zoo"]
   survey = survey_of(sites.map(site => ">{site}|{site}\nA\n").join(""))
-  expect report.site_table(survey)[1..].map(row => row[0])
+  expect SiteTable.of(survey).rows.map(row => row.cells[0])
     == ["Addo", "de Hoop", "Erable", "Érable", "Ezo", "Île", "Zebra", "zoo"]
 }
 

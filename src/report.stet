@@ -1,9 +1,9 @@
 // Describes the results in plain text.
 import unicode
 import ./fasta { Alignment }
-import ./holdings
 import ./names
 import ./network { Network }
+import ./site_table { SiteTable }
 import ./sites { Sites }
 import ./spanning { Link }
 import ./survey { Survey, known_in_every_kept_animal }
@@ -67,27 +67,6 @@ pub fn coverage(survey: Survey) -> Text {
   hidden = survey.hidden_differences()
   if hidden == 0 { return compared }
   "{compared} Animals also differ at {hidden.with_commas()} of those left out."
-}
-
-// Returns a heading row, and then a row for each of `holdings.of(survey)`.
-pub fn site_table(survey: Survey) -> List<List<Text>> {
-  var rows: List<List<Text>> = [["Site", "Animals", "Variants", "Not in captivity", "Only here"]]
-  if not survey.set_aside.is_empty() { rows[0].push("Set aside") }
-  for holding in holdings.of(survey) {
-    site = survey.sites.list[holding.site]
-    missing: List<Text> = if site.is_captive {
-      ["captive", "-"]
-    } else {
-      ["{holding.absent}", "{holding.only_here}"]
-    }
-
-    name = names.shown(site.name)
-    var row: List<Text> = [name, "{holding.animals}", "{holding.variants}", missing[0], missing[1]]
-    if not survey.set_aside.is_empty() { row.push("{holding.set_aside}") }
-    rows.push(row)
-  }
-
-  rows
 }
 
 // Returns a summary of the variant, and then a line for each site that names its carriers there.
@@ -178,7 +157,8 @@ fn describe_set_aside(network: Network, animal: Size) -> Text {
 pub fn text(network: Network) -> Text {
   survey = network.survey
   var out = "{headline(survey)}.\n{notes(network).join("\n")}\n\n"
-  out.add(unicode.format_table(site_table(survey), [:left, :right, :right, :right, :right, :right]))
+  grid = SiteTable.of(survey).grid()
+  out.add(unicode.format_table(grid, [:left, :right, :right, :right, :right, :right]))
 
   out.add("\nVariants\n")
   for index in 0..survey.variants.size {
