@@ -8,8 +8,8 @@ import ./legend { Panel }
 import ./marks
 import ./network { Network }
 import ./palette
-import ./report
 import ./svg
+import ./wording
 
 const margin = 28.0
 
@@ -27,7 +27,7 @@ pub fn draw(network: Network) -> Text {
     max(margin + top.size.x, body_at.x + body.size.x) + margin,
     side_at.y + max(side.size.y, body.size.y) + margin,
   )
-  svg.document(size, report.headline(network.survey), [
+  svg.document(size, wording.headline(network.survey), [
     svg.moved(vec2(margin, margin), top.parts),
     svg.moved(side_at, side.parts),
     svg.moved(body_at, body.parts),
@@ -35,10 +35,10 @@ pub fn draw(network: Network) -> Text {
 }
 
 fn heading(network: Network) -> Panel {
-  title = report.headline(network.survey)
+  title = wording.headline(network.survey)
   var parts: List<Html> = [svg.text("title", vec2(0.0, 18.0), title)]
   var width = 1.7 * legend.text_width(title), baseline = 24.0
-  for note in report.notes(network) {
+  for note in wording.notes(network) {
     baseline += 18.0
     parts.push(svg.text("note", vec2(0.0, baseline), note))
     width = max(width, legend.text_width(note))
@@ -51,13 +51,13 @@ fn draw_network(network: Network, shapes: Figure, site_colors: [Color]) -> Panel
   var parts = List<Html>()
   for index, line in shapes.lines {
     parts.push(
-      svg.group("link", report.describe_link(network, network.links[index]), draw_line(line))
+      svg.group("link", wording.describe_link(network, network.links[index]), draw_line(line))
     )
   }
 
   for index, node in shapes.nodes {
     (class, title) = match node.shape {
-      :circle(..) => ("variant", report.describe_variant(network, index).join("\n"))
+      :circle(..) => ("variant", wording.describe_variant(network, index).join("\n"))
       :diamond => ("inferred", "{network.name(index)}: inferred, and not seen in any animal")
     }
 

@@ -3,9 +3,9 @@ import unicode
 import ./captivity { checked_sites }
 import ./fasta { Alignment }
 import ./merges { Merges }
-import ./report
 import ./survey { Survey }
 import ./variants { Limit, unknowns }
+import ./wording
 
 // This makes the survey that a run at the limit would, so that the two can't disagree.
 fn row(alignment: Alignment, captive_names: [Text], limit: Limit, merges: Merges) -> List<Text> {
@@ -37,8 +37,8 @@ pub fn text(alignment: Alignment, captive_names: [Text], merges: Merges) -> Text
   var out = unicode.format_table(rows, [:right; 5])
 
   if not poor.is_empty() { out.add("\nReads\n") }
-  for animal in report.poorest_first(alignment, poor) {
-    out.add("  {report.describe_read(alignment, sites, animal)}\n")
+  for animal in wording.poorest_first(alignment, poor) {
+    out.add("  {wording.describe_read(alignment, sites, animal)}\n")
   }
 
   out

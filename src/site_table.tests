@@ -1,6 +1,6 @@
 import ./fixtures { survey_of }
 import ./herds { Animal }
-import ./report
+import ./wording
 
 fn rows(survey: Survey) -> List<Text> { SiteTable.of(survey).rows.map(row => row.cells.join(" ")) }
 
@@ -81,11 +81,11 @@ test "the table of sites and the headline are a plain count's" (
   total = carriers(animals, animals).size
   left_out = [0, 1, 2, 3, 4, 5].count(position => animals.any(animal => animal.unread == position))
   if total > captive.variants {
-    expect report.headline(survey).starts_with("{total - captive.variants} of {total} variants")
+    expect wording.headline(survey).starts_with("{total - captive.variants} of {total} variants")
   } else if left_out > 0 {
-    expect report.headline(survey)
+    expect wording.headline(survey)
       .starts_with("Captivity holds every variant found, but {left_out} of 6 ")
   } else {
-    expect report.headline(survey) == "Every sampled variant is held in captivity"
+    expect wording.headline(survey) == "Every sampled variant is held in captivity"
   }
 }
