@@ -17,8 +17,10 @@ pub fn headline(survey: Survey) -> Text {
   claim if not survey.set_aside.is_empty() { result != all_clear }
 
   proof known_in_every_kept_animal(survey)
-  prove every _ in survey.set_aside { not is_fully_read(survey.alignment) }
+
+  // An animal is set aside only for having an unknown, so the input wasn't fully read if any was.
   prove if survey.set_aside.first() is not none { not is_fully_read(survey.alignment) }
+
   absent = survey.absent_count()
   if absent > 0 {
     verb = if absent == 1 { "is" } else { "are" }
