@@ -1,17 +1,14 @@
 // The panel beside the network: a table of the sites, and a key to the symbols.
 import colors { Color }
 import markup
-import unicode
 import vectors { vec2 }
-import ./figure { Figure, Ring, diamond_radius, ring_offset }
-import ./geometry { Point }
+import ./figure { Figure }
 import ./marks { tick_length }
+import ./panel { Panel, text_width }
 import ./site_table { SiteTable }
 import ./survey { Survey }
 import ./svg
-
-// Parts that fill the area from the origin to `size`.
-pub data Panel { parts: List<Html>, size: Point }
+import ./symbols
 
 // Sizes are in pixels.
 const row_height = 22.0
@@ -19,30 +16,13 @@ const key_row_height = 32.0
 const key_width = 370.0
 const column_gap = 12.0
 
-// SVG can't measure text, so this is a generous guess, for text that's 13 pixels high.
-pub fn text_width(text: Str) -> F64 { text.char_list().sum(letter_width) }
-
-fn letter_width(letter: Char) -> F64 {
-  if letter is 'M' | 'W' | 'm' | 'w' | '@' | '%' { return 13.2 }
-  if unicode.is_upper(letter) or letter == '&' { return 10.2 }
-  7.6 * F64(unicode.char_width(letter))
-}
-
-// `radius` is that of the circle inside the ring.
-pub fn draw_ring(ring: Ring, center: Point, radius: F64) -> Html {
-  match ring {
-    :solid => svg.circle("ring", center, radius + ring_offset)
-    :dashed => svg.dashed_circle("ring", center, radius + ring_offset)
-  }
-}
-
 pub fn draw(survey: Survey, site_colors: [Color], shapes: Figure) -> Panel {
   sites = draw_table(SiteTable.of(survey), site_colors)
-  symbols = key(shapes)
+  meanings = key(shapes)
   key_top = sites.size.y + 26.0
   Panel {
-    parts: sites.parts + [svg.moved(vec2(0.0, key_top), symbols.parts)],
-    size: vec2(max(sites.size.x, symbols.size.x), key_top + symbols.size.y),
+    parts: sites.parts + [svg.moved(vec2(0.0, key_top), meanings.parts)],
+    size: vec2(max(sites.size.x, meanings.size.x), key_top + meanings.size.y),
   }
 }
 
@@ -77,21 +57,18 @@ fn key(shapes: Figure) -> Panel {
   origin = vec2(0.0, 0.0)
   (along, across) = (vec2(15.0, 0.0), vec2(0.0, tick_length / 2.0))
   one_animal = svg.circle("example", origin, shapes.unit_radius)
-  ring = draw_ring(:solid, origin, shapes.unit_radius)
+  ring = symbols.ring(:solid, origin, shapes.unit_radius)
   tick: List<Html> = [svg.line("line", -along, along), svg.line("tick", -across, across)]
   var entries: List<(List<Html>, Text)> = [
     ([one_animal], "A variant in one animal. Area shows the count."),
     ([ring, one_animal], "A variant that no captive animal has"),
-    (
-      [svg.diamond("diamond", origin, diamond_radius)],
-      "An inferred intermediate, seen in no animal",
-    ),
+    ([symbols.diamond(origin)], "An inferred intermediate, seen in no animal"),
     (tick, "One position at which a link's ends differ"),
   ]
 
   var pitch = key_row_height
   if shapes.nodes.any(node => node.shape is :circle(_, _, some(:dashed))) {
-    dashed = draw_ring(:dashed, origin, shapes.unit_radius)
+    dashed = symbols.ring(:dashed, origin, shapes.unit_radius)
     entries.insert(2, ([dashed, one_animal], "Absent, but a captive animal set aside may have it"))
     pitch += 6.0  // The two rings would touch otherwise.
   }

@@ -1,5 +1,4 @@
 import ./fixtures { survey_of }
-import ./fonts
 
 test "a long name in capitals doesn't cover its count of animals" {
   // Chromium draws this name 400 pixels wide, from x = 22.
@@ -10,12 +9,3 @@ test "a long name in capitals doesn't cover its count of animals" {
   right_edge = count.split('"').get(3)?.to_float() else panic("x follows the class")
   expect right_edge - 7.3 > 22.0 + 400.0
 }
-
-test "no ASCII text is wider than its room" {
-  for index, thousandths in fonts.regular {
-    text = "{Char(u8(' ' + index))}".repeat(50)
-    expect text_width(text) >= 50.0 * 13.0 * F64(thousandths) / 1000.0
-  }
-}
-
-expect text_width("ÖÉ") == text_width("OE")

@@ -2,13 +2,15 @@
 import colors { Color }
 import markup
 import vectors { vec2 }
-import ./figure { Figure, Line, Node, diamond_radius }
+import ./figure { Figure, Line, Node }
 import ./geometry { Point, Segment }
-import ./legend { Panel }
+import ./legend
 import ./marks
 import ./network { Network }
 import ./palette
+import ./panel { Panel, text_width }
 import ./svg
+import ./symbols
 import ./wording
 
 const margin = 28.0
@@ -37,11 +39,11 @@ pub fn draw(network: Network) -> Text {
 fn heading(network: Network) -> Panel {
   title = wording.headline(network.survey)
   var parts: List<Html> = [svg.text("title", vec2(0.0, 18.0), title)]
-  var width = 1.7 * legend.text_width(title), baseline = 24.0
+  var width = 1.7 * text_width(title), baseline = 24.0
   for note in wording.notes(network) {
     baseline += 18.0
     parts.push(svg.text("note", vec2(0.0, baseline), note))
-    width = max(width, legend.text_width(note))
+    width = max(width, text_width(note))
   }
 
   Panel { parts, size: vec2(width, baseline + 4.0) }
@@ -99,11 +101,10 @@ fn draw_line(line: Line) -> List<Html> {
 
 fn draw_node(node: Node, site_colors: [Color]) -> List<Html> {
   center = node.disc.center
-  :circle(radius, shares, ring) =
-    node.shape else return [svg.diamond("diamond", center, diamond_radius)]
+  :circle(radius, shares, ring) = node.shape else return [symbols.diamond(center)]
 
   var parts = List<Html>(), drawn = 0
-  if ring is some(kind) { parts.push(legend.draw_ring(kind, center, radius)) }
+  if ring is some(kind) { parts.push(symbols.ring(kind, center, radius)) }
   total = F64(shares.sum())
   for site, share in shares {
     if share == 0 { continue }

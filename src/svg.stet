@@ -36,15 +36,18 @@ pub fn line(class: Str, from: Point, to: Point) -> Html {
   "<path class=\"{class}\" d=\"M{pair(from)} L{pair(to)}\"/>"
 }
 
-pub fn circle(class: Str, center: Point, radius: F64) -> Html {
-  "<circle class=\"{class}\" cx=\"{number(center.x)}\" cy=\"{number(center.y)}\" r=\"{number(radius)}\"/>"
+pub fn circle(class: Str, center: Point, radius: F64, is_dashed: Bool = false) -> Html {
+  (x, y) = (number(center.x), number(center.y))
+
+  // The attribute is left out if this is none.
+  dashes: Text? = if is_dashed { dashes_around(radius) } else { none }
+  "<circle class=\"{class}\" cx=\"{x}\" cy=\"{y}\" r=\"{number(radius)}\" stroke-dasharray=\"{dashes}\"/>"
 }
 
 // The dashes are about 5 pixels long, and a whole number of them goes around.
-pub fn dashed_circle(class: Str, center: Point, radius: F64) -> Html {
+fn dashes_around(radius: F64) -> Text {
   period = tau * radius / (tau * radius / 9.0).round()
-  dashes = "{number(0.6 * period)} {number(0.4 * period)}"
-  "<circle class=\"{class}\" cx=\"{number(center.x)}\" cy=\"{number(center.y)}\" r=\"{number(radius)}\" stroke-dasharray=\"{dashes}\"/>"
+  "{number(0.6 * period)} {number(0.4 * period)}"
 }
 
 pub fn diamond(class: Str, center: Point, radius: F64) -> Html {
