@@ -13,6 +13,7 @@ import ./symbols
 // Sizes are in pixels.
 const row_height = 22.0
 const key_row_height = 32.0
+const tall_key_row_height = 38.0  // keeps a ring from touching the ring below it
 const key_width = 370.0
 const column_gap = 12.0
 
@@ -52,26 +53,31 @@ fn draw_table(sites: SiteTable, site_colors: [Color]) -> Panel {
   Panel { parts, size }
 }
 
-// The symbols are centered on the origin.
-fn key(shapes: Figure) -> Panel {
+// Returns each symbol, centered on the origin, and what it means.
+fn key_entries(unit_radius: F64, has_dashed_ring: Bool) -> List<(List<Html>, Text)> {
   origin = vec2(0.0, 0.0)
+  one_animal = svg.circle("example", origin, unit_radius)
+  solid = symbols.ring(:solid, origin, unit_radius)
+  dashed = symbols.ring(:dashed, origin, unit_radius)
   (along, across) = (vec2(15.0, 0.0), vec2(0.0, tick_length / 2.0))
-  one_animal = svg.circle("example", origin, shapes.unit_radius)
-  ring = symbols.ring(:solid, origin, shapes.unit_radius)
   tick: List<Html> = [svg.line("line", -along, along), svg.line("tick", -across, across)]
-  var entries: List<(List<Html>, Text)> = [
-    ([one_animal], "A variant in one animal. Area shows the count."),
-    ([ring, one_animal], "A variant that no captive animal has"),
-    ([symbols.diamond(origin)], "An inferred intermediate, seen in no animal"),
-    (tick, "One position at which a link's ends differ"),
-  ]
 
-  var pitch = key_row_height
-  if shapes.nodes.any(node => node.shape is :circle(_, _, some(:dashed))) {
-    dashed = symbols.ring(:dashed, origin, shapes.unit_radius)
-    entries.insert(2, ([dashed, one_animal], "Absent, but a captive animal set aside may have it"))
-    pitch += 6.0  // The two rings would touch otherwise.
+  var entries = List<(List<Html>, Text)>()
+  entries.push(([one_animal], "A variant in one animal. Area shows the count."))
+  entries.push(([solid, one_animal], "A variant that no captive animal has"))
+  if has_dashed_ring {
+    entries.push(([dashed, one_animal], "Absent, but a captive animal set aside may have it"))
   }
+
+  entries.push(([symbols.diamond(origin)], "An inferred intermediate, seen in no animal"))
+  entries.push((tick, "One position at which a link's ends differ"))
+  entries
+}
+
+fn key(shapes: Figure) -> Panel {
+  has_dashed_ring = shapes.nodes.any(node => node.shape is :circle(_, _, some(:dashed)))
+  entries = key_entries(shapes.unit_radius, has_dashed_ring)
+  pitch = if has_dashed_ring { tall_key_row_height } else { key_row_height }
 
   var parts = List<Html>()
   for index, (symbol, meaning) in entries {

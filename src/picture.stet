@@ -15,6 +15,10 @@ import ./wording
 
 const margin = 28.0
 
+// style.html makes the title 22 pixels high, and `text_width` is for 13. This is 22 / 13, rounded
+// up.
+const title_scale = 1.7
+
 pub fn draw(network: Network) -> Text {
   shapes = Figure.of(network)
   site_colors = palette.of(network.survey.sites.list)
@@ -39,7 +43,7 @@ pub fn draw(network: Network) -> Text {
 fn heading(network: Network) -> Panel {
   title = wording.headline(network.survey)
   var parts: List<Html> = [svg.text("title", vec2(0.0, 18.0), title)]
-  var width = 1.7 * text_width(title), baseline = 24.0
+  var width = title_scale * text_width(title), baseline = 24.0
   for note in wording.notes(network) {
     baseline += 18.0
     parts.push(svg.text("note", vec2(0.0, baseline), note))
