@@ -15,8 +15,7 @@ import ./wording
 
 const margin = 28.0
 
-// style.html makes the title 22 pixels high, and `text_width` is for 13. This is 22 / 13, rounded
-// up.
+// The title is 22 pixels high in style.html, and `text_width` is for 13. This rounds 22 / 13 up.
 const title_scale = 1.7
 
 pub fn draw(network: Network) -> Text {

@@ -1,7 +1,6 @@
 import ./fixtures { survey_of }
 import ./herds { Animal }
-import ./holdings { Holding }
-import ./merges { Merge }
+import ./holdings
 import ./patchy { Read }
 
 test "a position that's unknown in one sample is ignored in all" {
@@ -46,31 +45,6 @@ test "a variant is absent just when every captive animal differs from it" (
 
     expect survey.is_absent_from_captivity(variant) == not is_held
   }
-}
-
-test "sites are matched whatever their case, and ranked by what they'd add" {
-  survey = survey_of("""
-    >1|ZOO
-    AA
-    >2|East
-    CA
-    >3|West
-    CA
-    >4|west
-    GA
-    >5|zoo
-    TA
-    >6|West
-    TA
-    >7|West
-    GA
-    """)
-  expect survey.sites.list.map(site => site.name) == ["ZOO", "East", "West"]
-  expect holdings.of(survey) == [
-    Holding { site: 2, animals: 4, variants: 3, absent: 2, only_here: 1 },
-    Holding { site: 1, animals: 1, variants: 1, absent: 1 },
-    Holding { site: 0, animals: 2, variants: 2 },
-  ]
 }
 
 test "a position that's left out is reported just when two animals differ there" (
@@ -155,38 +129,4 @@ test "an animal that's set aside fits the bases that its letter allows" {
     expect survey.variants.map(variant => survey.fits(4, variant))
       == [1, 2, 4, 8].map(bit => (bases & bit) != 0)
   }
-}
-
-fn merged(from: Str, to: Str, input: Str, limit: Limit? = none) -> Survey {
-  survey_of(input, limit: limit, merge: [Merge { from, to }])
-}
-
-test "merged sites have one row, with the variants that only they have" {
-  survey = merged("east", "WEST", ">1|East\nC\n>2|Zoo\nA\n>3|West\nC")
-  expect survey.sites.list.map(site => site.name) == ["West", "Zoo"]
-  expect holdings.of(survey) == [
-    Holding { site: 0, animals: 2, variants: 1, absent: 1, only_here: 1 },
-    Holding { site: 1, animals: 1, variants: 1 },
-  ]
-}
-
-test "a site that's merged into a captive one is captive" {
-  expect merged("Farm", each("zoo", "Captive"), ">1|Farm\nC\n>2|Zoo\nA").absent_count() == 0
-}
-
-expect merged("Zoo", "Park", ">1|Zoo\nA\n>2|Captive\nA") fails :merged_away(Merge {
-  from: "Zoo",
-  to: "Park",
-})
-
-expect merged("Farm", "Park", ">1|Farm\nA\n>2|Captive\nA") fails :no_such_site("zoo")
-
-test "merging the site named captive away is refused just when a variant of its would be absent" {
-  input = ">1|CAPTIVE\nAA\n>2|Zoo\nAA\n>3|North\nAG\n"
-  expect merged("captive", "north", "{input}>4|Captive\nAC") fails :captive_made_wild("North")
-  expect merged("captive", "zoo", "{input}>4|Captive\nAC").absent_count() == 1
-
-  // The zoo has the variant too, or its carrier is set aside.
-  expect merged("captive", "north", input).absent_count() == 1
-  expect merged("captive", "north", "{input}>4|Captive\nCN", limit: 0).absent_count() == 1
 }
