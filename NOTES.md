@@ -69,6 +69,8 @@ None.
 - Only one of several equally good intermediates is kept.
 - A change such as `A12G` gives the base at the link's first end, its position in the input's
   alignment counting from 1, and the base at the other end.
+- The colors of up to 20 wild sites are at least 0.1 apart in OKLab, where black to white is 1. Each
+  is as far from any gray, and at least 0.15 from the ring's red.
 - The same input always gives the same picture. It grows to fit every tick and label, and a link's
   length is only a rough guide to its changes. Its ticks may leave a gap where another link crosses.
 

@@ -1,32 +1,61 @@
 # Genetic Variant Network
 
-Shows which wild populations of a rare animal hold DNA variants that its captive animals lack. It
-groups identical sequences, links near neighbors, infers unsampled intermediates where they shorten
-the network, and draws the result as SVG.
+This command is for a program that breeds a rare animal in captivity. It shows which wild
+populations hold DNA variants that the captive animals lack, to help you choose where to bring in
+new animals from. You give it aligned sequences that are labeled by site. It groups the identical
+ones into variants, links near neighbors, and infers unsampled intermediates where they shorten the
+network. The result is an SVG picture or a text report.
 
-- A **circle** is a variant. Its area shows the number of animals, and its slices their sites.
-  Captive sites are gray.
-- A **red ring** marks a variant that no captive animal has. A table ranks the wild sites by how
-  many of those they hold. The ring is **dashed** if a captive animal that was set aside may have
-  it.
-- A **tick** is one position at which a link's ends differ. Loops are equally short alternatives.
-- A **hollow diamond** is an inferred intermediate.
+## An example
 
-In a browser, point at a circle to see its animals, or at a link to see its changes.
-
-Up to 20 wild sites get colors that can be told apart, and the first eight suit most color-blind
-readers. With more than 20, some look alike. To tell those apart, point at a circle or use
-`--report`, which both name each variant's sites, or [merge sites](#merging-sites) down to 20.
-
-## Running it
+Run these from the project's folder. They build the program, save a picture of some made-up
+wallabies, and print a report on them.
 
     stet build -o tmp/variant-network
     tmp/variant-network examples/wallabies.fasta -o tmp/wallabies.svg
     tmp/variant-network examples/wallabies.fasta --report
-    tmp/variant-network examples/wallabies.fasta -c "Gull Island" > tmp/reserve.svg
 
-The input is aligned FASTA, from a file or standard input. Each header is `>ANIMAL|SITE`, as in the
-example, whose data is made up:
+### Reading the report
+
+The report begins like this:
+
+    9 of 14 variants are absent from captivity.
+    54 animals, compared at the 69 of 72 positions known in every sample.
+    Joining every variant takes 23 changes with 3 inferred intermediates, and 26 without.
+
+    Site         Animals  Variants  Not in captivity  Only here
+    Gull Island       10         3                 3          3
+    Cedar Ridge       10         4                 3          2
+    Mill Creek         8         4                 2          2
+    Red Gorge          9         5                 2          1
+    Captive           17         5           captive          -
+
+The first line is the headline. The second says that 3 positions were left out, because some animal
+has no clear base there. The third gives the network's length, in changes of one base.
+
+In the table, **Animals** and **Variants** count what was sampled at each site. **Not in captivity**
+counts the site's variants that no captive animal has, and **Only here** counts those of them that
+no other site has either. So Cedar Ridge has 3 variants that captivity lacks. Two were found nowhere
+else, and the third is also at another site. The wild sites come first, ranked by "Not in
+captivity", then by "Only here", and then by name, so Gull Island has the most to add.
+
+The rest of the report lists each variant's animals and each link's changes.
+
+### Reading the picture
+
+Open tmp/wallabies.svg in a browser. It has the same heading and table, beside the network.
+
+- A **circle** is a variant. Its area shows the number of animals, and its slices show their sites.
+  Captive sites are gray. Point at a circle to see its animals.
+- A **red ring** marks a variant that no captive animal has. The ring is **dashed** if a captive
+  animal that was [set aside](#poor-reads) may have it.
+- A **tick** is one position at which a link's ends differ. Point at a link to see its changes.
+  Links that form a loop are equally short alternatives.
+- A **hollow diamond** is an inferred intermediate.
+
+## Running it on your own data
+
+The input is aligned FASTA, from a file or standard input. Each header is `>ANIMAL|SITE`:
 
     >RG01|Red Gorge
     ACGTTGCA
@@ -60,11 +89,18 @@ is any name given to the option that has no samples, `captive` included, since a
 put rings on variants that captivity holds.
 
 It exits with 1 for a mistake in the data, 2 for a wrong option or a file that can't be read, and 3
-if the output can't be written. 200 variants take about a second, and 2,000 about a minute. If they
-fit no family tree, as when a gene recombines, 2,000 can take 10 to 20 minutes.
+if the output can't be written.
 
-The search for intermediates is greedy, so a still shorter network may exist. A node with hundreds
-of links can make a picture that's too large to read, so use `--report` for those.
+## Limits
+
+- 200 variants take about a second, and 2,000 take about a minute. If they fit no family tree, as
+  when a gene recombines, 2,000 can take 10 to 20 minutes.
+- The search for intermediates is greedy, so a still shorter network may exist.
+- Up to 20 wild sites get colors that can be told apart, and the first eight suit most color-blind
+  readers. With more than 20, some look alike. To tell those apart, point at a circle or use
+  `--report`, which both name each variant's sites, or [merge sites](#merging-sites) down to 20.
+- A node with hundreds of links can make a picture that's too large to read, so use `--report` for
+  those. In a crowd, a label may lie over a link's line.
 
 ## Saving
 
@@ -138,93 +174,48 @@ positions take about 10 seconds.
 
 ## What's proved
 
-These hold for every run that gives a result. That a run finishes isn't proved. Nor are these parts,
-which are [only tested](#whats-only-tested), and which the rules below rely on:
+These hold for every run that gives a result. They're about what the program works out, and they
+rely on the parts that are [only tested](#whats-only-tested). A *node* is a circle or a diamond, and
+a *shortest* way to join nodes is a set of links that joins them in the fewest changes.
 
-- **Reading** the input and the options, and handing them to the proved code.
-- **Four definitions:** which names are the same, their alphabetical order, which bases each letter
-  allows, and when an animal is within the limit of `--max-unknown`.
-- **Writing** the results as SVG or text. That includes each circle's size and colors, where each
-  tick is, which column a count goes in, and the heading's counts of animals, variants and positions.
-
-**Animals and sites**
-- There's one animal for each line that begins with `>`, and no animal or site is listed twice. No
-  animal's name has a `>`, so none hides another's header. Where lines end is only tested.
-- The compared positions are just those where every animal within the limit has A, C, G or T.
-  They're also just those where every kept animal has. With no limit, all animals are kept.
-- An animal is set aside just when it's unknown at a compared position, so never if it's within the
-  limit.
-- Each kept animal is counted in exactly one circle. Two share a circle just when they agree at
+- **Animals.** There's one animal for each header line, no animal or site is listed twice, and no
+  animal's name has a `>`.
+- **Positions.** The compared positions are just those where every animal within the limit has A, C,
+  G or T. An animal is set aside just when it's unknown at one of them. With no limit, all are kept.
+- **Circles.** Each kept animal is in exactly one circle. Two share a circle just when they agree at
   every compared position.
-- The table has one row for each site, with the right counts. Wild sites come first, ranked by "Not
-  in captivity", then by "Only here", and then by name.
+- **Rings.** A circle has a ring just when none of its animals is at a captive site, after merging.
+  The ring is solid just when no captive animal, kept or set aside, fits its variant.
+- **The headline** is "Every sampled variant is held in captivity" just when every circle has a
+  captive animal, and every animal has A, C, G or T at every position.
+- **The table.** Each site has one set of counts. They're right, and the sites are ranked as above.
+- **Merges.** Each animal counts under its header's site, or under TO if that site is a FROM.
+  Merging never changes who shares a circle or is set aside, the intermediates or the links.
+- **Refusals.** A merge is refused if its FROM has no samples, is given twice or is also a TO. A
+  captive site is never said to have no samples if some header names it.
+- **Links.** The links join every node. Two nodes have one link if some shortest way to join all the
+  nodes uses it, and otherwise none. It runs between their centers, with as many ticks as there are
+  compared positions at which they differ.
+- **Lengths.** The two lengths are the fewest changes that join the nodes, with the diamonds and
+  without them.
+- **Intermediates.** Each is a diamond, and no kept animal has its sequence. Without it, every way
+  to join the other nodes is longer. If there are any, the network is shorter than with none.
 
-**Merging**
-- Each animal is counted under exactly one site: its header's, or TO if that site is a FROM.
-- Merging never changes which animals share a circle or are set aside, the intermediates, or any
-  link or its number of ticks.
-- Merges are refused if a FROM has no samples, is given twice or is also a TO.
-- A captive site is never refused for having no samples if some header names it.
-
-**Rings and the headline**
-
-An animal is captive here if its site is captive *after merging*.
-- A circle has a ring just when none of its animals is captive.
-- The ring is solid just when no captive animal, kept or set aside, fits its variant.
-- A circle never has a ring if one of its animals has the site `captive` in its header. Each run
-  checks this, and is refused if a merge would break it. It doesn't cover animals that are set aside.
-- The headline is "Every sampled variant is held in captivity" just when every circle has a captive
-  animal, and every animal has A, C, G or T at every position. So it never says that if an animal
-  was set aside. The other headlines are only tested.
-
-**Links and intermediates**
-
-A *node* is a circle or a diamond. A *shortest* way to join nodes has the fewest changes of any set
-of links that joins them, as src/joining.stet defines.
-- The links join every node. Two nodes have a link just when some shortest way to join all the nodes
-  uses it, and they never have two.
-- A link runs from the center of one of its nodes to the center of the other. It has as many ticks
-  as there are compared positions at which they differ.
-- The numbers in "Joining every variant takes…" are the fewest changes that join the nodes, with the
-  diamonds and without. Other intermediates might give fewer still.
-- Every intermediate is needed: without it, every way to join the other nodes is longer. If there
-  are any, the network is shorter than it would be with none.
-- An intermediate is a diamond, never a circle, and no kept animal has its sequence. One that's set
-  aside might.
-
-## What's checked on every run
-
-- The layout ends only once no nodes touch, no link passes under a node, every tick is clear of the
-  other links and their ticks, and every label is nearest to its own node and covers no tick. That
-  check is tested, and not proved.
+One more rule is proved because each run checks it, and refuses a merge that would break it: a
+circle never has a ring if one of its animals has the site `captive` in its header.
 
 ## What's only tested
 
-- Reading each header's names and each sequence's letters, the options, and the refusals with their
-  messages and exit codes.
-- That any mix of line endings gives the same animals and line numbers, and that a file which is cut
-  short and joined to another either keeps every animal or is refused.
-- Which names count as the same (those that differ only in case, spacing or invisible characters),
-  and which of two comes first in the alphabet.
-- How every output shows a tab, a direction mark or another control character in a name.
-- Which bases each letter allows, and that an animal with exactly N unknowns is within the limit.
-- That a merge gives the very same output as editing the headers does, and how its TO is spelled.
-  test/merged.py checks the first on 10,000 animals and 600 merges.
-- That the search finds intermediates. It's tested to stop only when no consensus of a link's ends
-  and a third node would help. A search that found none would meet the proofs.
-- That each tick lies across its link, apart from the others and clear of every node.
-- Writing the SVG and the report: circles' sizes, slices and their colors, labels, the table, the
-  key and the heading, with its warning that animals differ at positions left out. test/audit.py
-  reads the built program's SVG back, and checks it against the input.
-- That the colors of up to 20 wild sites are at least 0.1 apart in OKLab, where black to white is 1.
-  Each is as far from any gray, and at least 0.15 from the ring's red.
-- That the report names every animal that's set aside, with its unknowns and the variants it fits,
-  and names those that may hold an absent variant.
-- That the kept animals alone give the very same network, and that a limit which sets none aside
-  changes nothing.
-- The text of `--reads`, and that each row agrees with a run at that limit. The same code works out
-  both, and test/poor_reads.py checks them on 120 animals of 16,500 positions.
-- That no text runs off the picture, going by the widths of Helvetica's ASCII letters.
-- That `--out` saves all or nothing, and [which files it leaves alone](#saving).
-
-A label moves away from the links' lines where there's room, but may lie over one in a crowd.
+- Reading the input and the options is only tested, including where lines end. So are the other
+  refusals, and all messages and exit codes.
+- The proofs take four definitions as given: which names are the same, their alphabetical order,
+  which bases each letter allows, and when an animal is within the limit.
+- Writing the SVG and the text is only tested. That covers sizes, colors, labels, the table's cells,
+  the rest of the heading, the lists of animals, how names are shown, and that no text runs off the
+  picture. test/audit.py reads the built program's SVG back, and checks it against the input.
+- The layout goes on until nodes, ticks and labels are clear of each other, and no link passes under
+  a node. That check is tested, and it isn't proved that a run finishes.
+- Tests show that the search finds intermediates. One that found none would meet the proofs.
+- Tests compare runs that should agree: a merge with edited headers, a limit with the kept animals
+  alone, and each row of `--reads` with a run at that limit.
+- Tests show that `--out` saves all or nothing, and [which files it leaves alone](#saving).

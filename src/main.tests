@@ -16,6 +16,7 @@ pub const herd = """
   """
 
 pub const herd_report: Str = embed "../test/herd.txt"
+pub const wallabies: Str = embed "../examples/wallabies.fasta"
 
 pub fn with_tool(scene: fn()) {
   scenarios.run(main, autostart: false, files: [("herd.fasta", herd)], scene)

@@ -1,8 +1,6 @@
 // Which sites are captive, and the refusal of one that has no samples.
 import server/scenarios { CommandResult, run_command }
-import ../main { refusal, with_tool }
-
-const wallabies: Str = embed "../../examples/wallabies.fasta"
+import ../main { refusal, wallabies, with_tool }
 
 test "--captive names more captive sites, and each has to have samples" with scenarios {
   with_tool(() => {

@@ -1,6 +1,6 @@
 // Whole reports, with their headlines, links and intermediates.
 import server/scenarios { CommandResult, run_command }
-import ../main { with_tool }
+import ../main { wallabies, with_tool }
 
 test "a read that stops halfway brings no all-clear" with scenarios {
   input = ">c1|Captive\nACGTACGT\n>c2|Captive\nACGTNNNN\n>n1|North\nACGTACGA\n>s1|South\nACGTACCT\n"
@@ -164,5 +164,15 @@ test "an intermediate's changes have the input's positions, past one that's left
     """
   with_tool(() => {
     expect run_command("--report", input: input) == CommandResult { stdout }
+  })
+}
+
+const readme: Str = embed "../../README.md"
+
+test "the example's report begins as README.md shows" with scenarios {
+  with_tool(() => {
+    top = run_command("--report", input: wallabies).stdout.cut_text("\nVariants\n").0
+    expect top.lines().size == 10
+    expect readme.replace("\n    ", "\n").contains(top)
   })
 }
