@@ -22,6 +22,7 @@ proof fn who_is_kept(alignment: Alignment, limit: Limit?, found: [Variant], set_
   claim every animal in 0..sequences.size {
     is_definite(sequences[animal]) == any variant in found { variant.animals.has(animal) }
   } by {
+    // An animal that isn't set aside has to be in some variant.
     has_a_place(found, set_aside, sequences.size, animal)
   }
 
