@@ -1,10 +1,10 @@
 # Genetic Variant Network
 
-This command is for a program that breeds a rare animal in captivity. It shows which wild
-populations hold DNA variants that the captive animals lack, to help you choose where to bring in
-new animals from. You give it aligned sequences that are labeled by site. It groups the identical
-ones into variants, links near neighbors, and infers unsampled intermediates where they shorten the
-network. The result is an SVG picture or a text report.
+This command is for the people who breed a rare animal in captivity. It shows which wild populations
+hold DNA variants that the captive animals lack, to help you choose where to bring in new animals
+from. You give it aligned sequences that are labeled by site. It groups the identical ones into
+variants, links near neighbors, and infers unsampled intermediates where they shorten the network.
+The result is an SVG picture or a text report.
 
 ## An example
 
@@ -88,8 +88,8 @@ the input needn't have a site named `captive`. Without it, an input with no such
 is any name given to the option that has no samples, `captive` included, since a misspelling would
 put rings on variants that captivity holds.
 
-It exits with 1 for a mistake in the data, 2 for a wrong option or a file that can't be read, and 3
-if the output can't be written.
+The program exits with 1 for a mistake in the data, 2 for a wrong option or a file that can't be
+read, and 3 if the output can't be written.
 
 ## Limits
 
@@ -188,7 +188,7 @@ a *shortest* way to join nodes is a set of links that joins them in the fewest c
   The ring is solid just when no captive animal, kept or set aside, fits its variant.
 - **The headline** is "Every sampled variant is held in captivity" just when every circle has a
   captive animal, and every animal has A, C, G or T at every position.
-- **The table.** Each site has one set of counts. They're right, and the sites are ranked as above.
+- **The table.** Each site is counted once, with the right numbers, and ranked as described above.
 - **Merges.** Each animal counts under its header's site, or under TO if that site is a FROM.
   Merging never changes who shares a circle or is set aside, the intermediates or the links.
 - **Refusals.** A merge is refused if its FROM has no samples, is given twice or is also a TO. A
